@@ -1,0 +1,81 @@
+// Invents a village, from its founders down to today.
+import arrays
+import random { Rng }
+import ./genome
+import ./names
+import ./village { Birth, Inheritance, Person, Seat, Sex, Village, founding_depth, population }
+
+const max_children = 5
+
+type Couple { wife: Seat, husband: Seat }
+
+// The same seed always gives the same village.
+pub fn village(seed: Int) -> Village {
+  var rng = random.new(seed)
+  name = names.place_name(edit rng)
+
+  // These grow from the founders down, and are turned around at the end.
+  var people = [generation([], edit rng)].list(), births = List<[Birth; population]>()
+  for _ in 0..founding_depth {
+    parents = people[people.size - 1]
+    couples = marry(parents, births.last(), edit rng)
+    births.push(have_children(couples, edit rng))
+    people.push(generation(parents, edit rng))
+  }
+
+  Village {
+    name,
+    people: arrays.filled_by(depth => people[founding_depth - depth]),
+    births: arrays.filled_by(depth => births[founding_depth - 1 - depth]),
+  }
+}
+
+// Half are women. Nobody shares a name with anyone in this generation or in their parents'.
+fn generation(parents: [Person], edit rng: Rng) -> [Person; population] {
+  var sexes = List.filled_by(population, seat => if seat % 2 == 0 { Sex.female } else { Sex.male })
+  rng.shuffle(edit sexes)
+
+  var named = copy parents
+  for sex in sexes {
+    named.push(Person { name: names.unused_name(sex, named, edit rng), sex })
+  }
+
+  arrays.filled_by(seat => named[parents.size + seat])
+}
+
+// Pairs everyone off, and draws again if a sister and a brother were paired. Families are small, so
+// that takes only a few draws. `births` is none for the founders, who aren't related.
+fn marry(
+  people: [Person; population],
+  births: [Birth; population]?,
+  edit rng: Rng,
+) -> List<Couple> {
+  var women = List<Seat>(), men = List<Seat>()
+  for seat in 0..population {
+    if people[seat].sex is :female { women.push(seat) } else { men.push(seat) }
+  }
+
+  loop {
+    rng.shuffle(edit men)
+    couples = List.filled_by(women.size, at => Couple { wife: women[at], husband: men[at] })
+    known = births else return couples
+    if couples.all(
+      couple => known[couple.wife].mother.parent != known[couple.husband].mother.parent
+    ) {
+      return couples
+    }
+  }
+}
+
+// Some couples have several children and some have none. Brothers and sisters get seats in a row.
+fn have_children(couples: [Couple], edit rng: Rng) -> [Birth; population] {
+  tickets = List.filled_by(couples.size * max_children, ticket => ticket / max_children)
+  drawn = rng.sample(tickets, population).sorted()
+  arrays.filled_by(seat => {
+    couple = couples[drawn[seat]]
+    Birth {
+      mother: Inheritance { parent: couple.wife, shuffle: genome.shuffle(edit rng) },
+      father: Inheritance { parent: couple.husband, shuffle: genome.shuffle(edit rng) },
+    }
+  })
+}

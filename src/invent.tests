@@ -1,0 +1,39 @@
+test "a seed always gives the same village, and another seed gives another" {
+  expect village(7) == village(7)
+  expect village(7).births != village(8).births
+}
+
+test "every child has a mother and a father, who have no other partner" (seed: Int) {
+  place = village(seed)
+  for depth in 0..founding_depth {
+    for birth in place.births[depth] {
+      (mother, father) = (birth.mother.parent, birth.father.parent)
+      expect place.person(depth + 1, mother).sex is :female
+      expect place.person(depth + 1, father).sex is :male
+      expect place.births[depth].all(other => {
+        (other.mother.parent == mother) == (other.father.parent == father)
+      })
+    }
+  }
+}
+
+test "nobody's parents are sister and brother" (seed: Int) {
+  place = village(seed)
+  for depth in 1..founding_depth {
+    for birth in place.births[depth - 1] {
+      for side in genome.Side.all {
+        expect place.parent(depth, birth.mother.parent, side)
+          != place.parent(depth, birth.father.parent, side)
+      }
+    }
+  }
+}
+
+test "names are short, and tell apart everyone in two generations in a row" (seed: Int) {
+  place = village(seed)
+  for depth in 0..founding_depth {
+    both = place.people[depth].map(person => person.name)
+      + place.people[depth + 1].map(person => person.name)
+    expect Set.of(both).size == 2 * population and both.all(name => name.size <= 6)
+  }
+}
