@@ -2,7 +2,7 @@
 import arrays
 import ./genome { Side, Site, site_count }
 import ./pieces { Piece }
-import ./village { Depth, Seat, Strand, Village, true_origin }
+import ./village { Depth, Seat, Strand, Village, population, true_lines, true_origin }
 
 // The villager's two sets of chromosomes, cut up by the strand that carried each piece.
 pub data Trace { from_mother: List<Piece<Strand>>, from_father: List<Piece<Strand>> }
@@ -37,4 +37,76 @@ pub fn trace_back(history: Village, villager: Seat, depth: Depth) -> Trace {
 
 fn trace_strand(history: Village, strand: Strand, depth: Depth) -> List<Piece<Strand>> {
   pieces.cut(arrays.filled_by(site => history.origin(0, strand, site, depth)))
+}
+
+// One person, however many `lines` lead to them. `sites` is how much of the villager they passed
+// down.
+pub data Ancestor { seat: Seat, lines: Size, sites: Size }
+
+pub fn Ancestor.left_no_trace(self) -> Bool { @sites == 0 }
+
+// Lists the villager's ancestors in one generation.
+pub fn ancestors(history: Village, villager: Seat, depth: Depth) -> List<Ancestor> {
+  // Each ancestor is listed once, and nobody else is.
+  claim every seat: Seat {
+    result.count(ancestor => ancestor.seat == seat)
+      == if true_lines(history, 0, villager, depth, seat) > 0 { 1 } else { 0 }
+  }
+
+  claim every ancestor in result {
+    ancestor.lines == true_lines(history, 0, villager, depth, ancestor.seat)
+  }
+
+  // An ancestor has left no trace exactly when nothing in the villager came from them.
+  claim every ancestor in result {
+    ancestor.left_no_trace() == not has_inherited(history, villager, depth, ancestor.seat)
+  }
+
+  sites = sites_by_ancestor(history, villager, depth)
+  var found = List<Ancestor>()
+  for seat in 0..population {
+    invariant every other: Seat {
+      found.count(ancestor => ancestor.seat == other)
+        == if other < seat and true_lines(history, 0, villager, depth, other) > 0 { 1 } else { 0 }
+    }
+
+    lines = history.lines(0, depth, seat)[villager]
+    if lines > 0 { found.push(Ancestor { seat, lines, sites: sites[seat] }) }
+  }
+
+  found
+}
+
+spec fn has_inherited(history: Village, villager: Seat, depth: Depth, ancestor: Seat) -> Bool {
+  any site in 0..site_count { gave_site(history, villager, depth, ancestor, site) }
+}
+
+spec fn gave_site(
+  history: Village,
+  villager: Seat,
+  depth: Depth,
+  ancestor: Seat,
+  site: Site,
+) -> Bool {
+  true_origin(history, 0, Strand { seat: villager, side: :mother }, site, depth).seat == ancestor
+    or true_origin(history, 0, Strand { seat: villager, side: :father }, site, depth).seat
+      == ancestor
+}
+
+fn sites_by_ancestor(history: Village, villager: Seat, depth: Depth) -> [Size; population] {
+  claim every seat: Seat {
+    (result[seat] > 0) == has_inherited(history, villager, depth, seat)
+  }
+
+  var sites: [Size; population] = [0; population]
+  for site in 0..site_count {
+    invariant every seat: Seat {
+      (sites[seat] > 0) == any done in 0..site { gave_site(history, villager, depth, seat, done) }
+    }
+
+    sites[history.origin(0, Strand { seat: villager, side: :mother }, site, depth).seat] += 1
+    sites[history.origin(0, Strand { seat: villager, side: :father }, site, depth).seat] += 1
+  }
+
+  sites
 }

@@ -31,3 +31,19 @@ pub fn copy_down(history: Village, from: Depth, to: Depth) -> List<Labels> {
 
   people
 }
+
+// Returns the row of the family tree at depth `to`, in which one person may fill several places.
+pub fn tree_row(history: Village, from: Depth, person: Int, to: Depth) -> List<Int> {
+  var row: List<Int> = [person]
+  for depth in from..to {
+    var above = List<Int>()
+    for child in row {
+      above.push(history.births[depth][child].mother.parent)
+      above.push(history.births[depth][child].father.parent)
+    }
+
+    row = above
+  }
+
+  row
+}

@@ -1,4 +1,5 @@
 // A village's whole history: who was born to whom, and what each parent passed down.
+import arrays
 import ./genome { Shuffle, Side, Site }
 
 // The number of people in each generation.
@@ -69,10 +70,10 @@ pub spec fn true_origin(
   to: Depth,
 ) -> Strand {
   if to <= from { return strand }
-  child = true_origin(village, from, strand, site, to - 1)
-  birth = village.births[to - 1][child.seat]
-  inherited = if child.side is :mother { birth.mother } else { birth.father }
-  Strand { seat: inherited.parent, side: inherited.shuffle[site] }
+  birth = village.births[from][strand.seat]
+  inherited = if strand.side is :mother { birth.mother } else { birth.father }
+  copied = Strand { seat: inherited.parent, side: inherited.shuffle[site] }
+  true_origin(village, from + 1, copied, site, to)
 }
 
 // Follows one site of a strand at depth `from` back to the strand that carried it at depth `to`.
@@ -82,10 +83,73 @@ pub fn Village.origin(self, from: Depth, strand: Strand, site: Site, to: Depth) 
 
   var carrier = strand
   for depth in from..to {
-    invariant carrier == true_origin(self, from, strand, site, depth)
+    invariant true_origin(self, depth, carrier, site, to)
+      == true_origin(self, from, strand, site, to)
 
     carrier = @source(depth, carrier, site)
   }
 
   carrier
+}
+
+// The number of ways up the family tree from a person at depth `from` to one at depth `to`.
+pub spec fn true_lines(
+  village: Village,
+  from: Depth,
+  person: Seat,
+  to: Depth,
+  ancestor: Seat,
+) -> Int {
+  claim result >= 0
+
+  if to <= from {
+    return if person == ancestor { 1 } else { 0 }
+  }
+
+  birth = village.births[from][person]
+  true_lines(village, from + 1, birth.mother.parent, to, ancestor)
+    + true_lines(village, from + 1, birth.father.parent, to, ancestor)
+}
+
+// For everyone at depth `from`, counts the lines that lead from them to one person at depth `to`.
+pub fn Village.lines(self, from: Depth, to: Depth, ancestor: Seat) -> [Size; population] {
+  require from <= to
+  claim every person: Seat {
+    result[person] == true_lines(self, from, person, to, ancestor)
+  }
+
+  var counts: [Size; population] = [0; population]
+  counts[ancestor] = 1
+  for depth in reverse from..to {
+    invariant every person: Seat {
+      counts[person] == true_lines(self, depth, person, to, ancestor)
+    }
+
+    counts = arrays.filled_by(child => {
+      counts[@parent(depth, child, :mother)] + counts[@parent(depth, child, :father)]
+    })
+  }
+
+  counts
+}
+
+// Nobody inherits anything from someone who isn't their ancestor.
+pub proof fn origin_is_an_ancestor(
+  village: Village,
+  from: Depth,
+  strand: Strand,
+  site: Site,
+  to: Depth,
+) {
+  claim true_lines(
+    village,
+    from,
+    strand.seat,
+    to,
+    true_origin(village, from, strand, site, to).seat,
+  ) > 0
+
+  if from < to {
+    origin_is_an_ancestor(village, from + 1, village.source(from, strand, site), site, to)
+  }
 }
