@@ -1,0 +1,58 @@
+// Where each part of a scene goes in a window of some size.
+import ./app { seats_per_row }
+import ./village { Seat, population }
+
+pub const min_columns = 80
+pub const min_rows = 24
+
+// Any wider, and the eye can't take in a generation at once.
+const max_width = 150
+
+const card_rows = population / seats_per_row
+
+pub data Layout {
+  left: Int,
+  width: Int,
+  title_row: Int,
+  summary_row: Int,
+  cards_row: Int,
+  detail_row: Int,
+  keys_row: Int,
+  card_height: Int,
+}
+
+// Returns none if the window is too small.
+pub fn Layout.fit(columns: Size, rows: Size) -> Layout? {
+  if columns < min_columns or rows < min_rows { return none }
+
+  // Spare rows go first to the cards, then between the parts, and then around the whole.
+  width = min(columns - 2, max_width)
+  card_height = min(2 + (rows - min_rows) / card_rows, 4)
+  spare = rows - min_rows - (card_height - 2) * card_rows
+  gap = min(spare / 4, 1)
+  title_row = (spare - 4 * gap) / 2
+  summary_row = title_row + 7 + 2 * gap
+  cards_row = summary_row + 2 + gap
+  detail_row = cards_row + card_rows * card_height
+  Layout {
+    left: (columns - width) / 2,
+    width,
+    title_row,
+    summary_row,
+    cards_row,
+    detail_row,
+    keys_row: detail_row + 2 + gap,
+    card_height,
+  }
+}
+
+// This leaves a column between one card and the next.
+pub fn Layout.card_width(self) -> Int { @width / seats_per_row - 1 }
+
+// Returns the column and the row of a card's top left corner.
+pub fn Layout.card_corner(self, seat: Seat) -> (Int, Int) {
+  (
+    @left + seat % seats_per_row * (@card_width() + 1),
+    @cards_row + seat / seats_per_row * @card_height,
+  )
+}
