@@ -1,16 +1,82 @@
 // The scenes of a walk back through one villager's ancestors.
-import arrays
+import ./ancestry { Ancestor, Trace }
+import ./genome { Side }
 import ./scene { Card, Scene }
-import ./village { Seat, Village, population }
+import ./village { Depth, Seat, Village, birth_year, population }
 import ./words
 
-pub fn picking(history: Village, villager: Seat) -> Scene {
-  Scene {
-    summary: [
-      "These {population} people live in {history.name} today.",
-      "Pick one with the arrow keys.",
-    ],
-    detail: [words.introduction(history, 0, villager), ""],
-    cards: arrays.filled_by(seat => Card { name: history.person(0, seat).name }),
+pub fn build(history: Village, villager: Seat, depth: Depth, cursor: Seat) -> Scene {
+  traced = ancestry.trace_back(history, villager, depth)
+  ancestors = ancestry.ancestors(history, villager, depth)
+  var cards = scene.blank_cards(history, depth)
+  for ancestor in ancestors {
+    cards[ancestor.seat].standing = if ancestor.left_no_trace() { :gray } else { :colored }
+    cards[ancestor.seat].lines = ancestor.lines
   }
+
+  for side in Side.all {
+    for piece in traced.pieces(side) {
+      for site in piece.start..piece.end {
+        cards[piece.source.seat].paint.put(piece.source.side, site, :rainbow(side))
+      }
+    }
+  }
+
+  name = history.person(0, villager).name
+  Scene {
+    summary: if depth == 0 { invitation(history) } else { summary(name, depth, traced, ancestors) },
+    detail: detail(history, name, depth, cursor, ancestors),
+    cards,
+  }
+}
+
+fn invitation(history: Village) -> [Text; 2] {
+  [
+    "These {population} people live in {history.name} today.",
+    "Pick one with the arrow keys, then press Space to step back a generation.",
+  ]
+}
+
+fn summary(name: Str, depth: Depth, traced: Trace, ancestors: [Ancestor]) -> [Text; 2] {
+  lines = ancestors.sum(ancestor => ancestor.lines)
+  gray = ancestors.count(ancestor => ancestor.left_no_trace())
+  ago = "{depth.with_noun("generation", "generations")} back"
+  pieces = "{name}'s chromosomes are in {traced.from_mother.size + traced.from_father.size} pieces"
+  [
+    if lines == ancestors.size {
+      "{ago}, {name} has {ancestors.size} ancestors."
+    } else {
+      "{ago}, {lines.with_commas()} lines of descent lead to just {ancestors.size} ancestors."
+    },
+    if gray == 0 {
+      "{pieces}, and each ancestor has some."
+    } else {
+      "{pieces}, among {ancestors.size - gray} of them. {gray} left no trace."
+    },
+  ]
+}
+
+fn detail(
+  history: Village,
+  name: Str,
+  depth: Depth,
+  cursor: Seat,
+  ancestors: [Ancestor],
+) -> [Text; 2] {
+  introduction = words.introduction(history, depth, cursor)
+  if depth == 0 { return [introduction, ""] }
+
+  person = history.person(depth, cursor)
+  ancestor = ancestors.first_where(each => each.seat == cursor)
+    else return [introduction, "{name} isn't descended from {words.them(person.sex)}."]
+
+  relation = "{words.forebear(person.sex, depth)}{words.along_lines(ancestor.lines)}"
+  [
+    "{person.name}, born in {birth_year(depth)}, is {name}'s {relation}.",
+    if ancestor.left_no_trace() {
+      "{name} wouldn't exist without {words.them(person.sex)}, yet carries nothing of {words.theirs(person.sex)}."
+    } else {
+      "{words.percent(ancestor.sites)} of {name}'s chromosomes came through {words.them(person.sex)}."
+    },
+  ]
 }

@@ -1,6 +1,8 @@
 // What the visitor is looking at, and what they can do. This module knows nothing about the screen.
+import ./ancestry_scene
 import ./invent
-import ./village { Depth, Seat, Village, population }
+import ./scene { Scene }
+import ./village { Depth, Seat, Village, founding_depth, population }
 
 // A generation is laid out in rows of this many people.
 pub const seats_per_row = 6
@@ -13,9 +15,17 @@ pub type App {
   // The generation on show, and the person in it whom the visitor is pointing at.
   pub readonly depth: Depth = 0,
   pub readonly cursor: Seat = 0,
+  // Whose pieces are followed. Until the first step, that's whoever is at the cursor.
+  pub readonly picked: Seat = 0,
 }
 
 pub fn App.new(seed: Int) -> App { App { seed, history: Frozen.of(invent.village(seed)) } }
+
+pub fn App.is_picking(self) -> Bool { @depth == 0 }
+
+pub fn App.scene(self) -> Scene {
+  ancestry_scene.build(@history.value, @picked, @depth, @cursor)
+}
 
 // The cursor wraps around at the edges.
 pub fn App.move_cursor(edit self, direction: Direction) {
@@ -27,4 +37,20 @@ pub fn App.move_cursor(edit self, direction: Direction) {
   }
 
   @cursor = (@cursor + step).floor_mod(population)
+  if @is_picking() { @picked = @cursor }
+}
+
+pub fn App.step_back(edit self) {
+  if @depth < founding_depth { @go_to(@depth + 1) }
+}
+
+pub fn App.step_forward(edit self) {
+  if @depth > 0 { @go_to(@depth - 1) }
+}
+
+pub fn App.pick_again(edit self) { @go_to(0) }
+
+fn App.go_to(edit self, depth: Depth) {
+  @depth = depth
+  @cursor = if @is_picking() { @picked } else { @scene().most_colored() }
 }

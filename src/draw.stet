@@ -1,9 +1,11 @@
 // Draws a scene.
-import extra/tui { Frame }
+import extra/tui { Frame, Style }
+import ./genome { Side, site_count }
 import ./layout { Layout }
 import ./palette
-import ./scene { Card, Scene }
-import ./village { Seat }
+import ./pixels { Pixels }
+import ./scene { Card, Paint, Scene }
+import ./village { Seat, Strand }
 
 pub fn background(edit frame: Frame) {
   blank = " ".repeat(frame.columns)
@@ -13,14 +15,70 @@ pub fn background(edit frame: Frame) {
 pub fn scene(edit frame: Frame, layout: Layout, shown: Scene, cursor: Seat) {
   frame.put(layout.left, layout.summary_row, shown.summary[0], palette.strong)
   frame.put(layout.left, layout.summary_row + 1, shown.summary[1], palette.plain)
-  for seat, card in shown.cards { card_title(edit frame, layout, seat, card, seat == cursor) }
   for line, text in shown.detail {
     frame.put(layout.left, layout.detail_row + line, text, palette.accent)
   }
+
+  var picture = Pixels.new()
+  for seat, card in shown.cards {
+    card_title(edit frame, layout, seat, card, seat == cursor)
+    match card.standing {
+      :outsider => {}
+      :gray => gray_card(edit frame, layout, seat)
+      :colored => empty_card(edit picture, layout, seat)
+    }
+
+    for side in Side.all {
+      paint_strand(
+        edit picture,
+        layout,
+        layout.strand_corner(Strand { seat, side }),
+        card.paint,
+        side,
+      )
+    }
+  }
+
+  picture.draw(edit frame)
 }
 
 fn card_title(edit frame: Frame, layout: Layout, seat: Seat, card: Card, has_cursor: Bool) {
   (column, row) = layout.card_corner(seat)
-  style = if has_cursor { palette.selected } else { palette.plain }
-  frame.put(column, row, card.name.pad_end(layout.card_width()), style)
+  style = if has_cursor { palette.selected } else { palette.name(card.standing) }
+  badge = if card.lines > 1 { " ×{card.lines}" } else { "" }
+  frame.put(column, row, "{card.name}{badge}".pad_end(layout.card_width()), style)
+}
+
+fn gray_card(edit frame: Frame, layout: Layout, seat: Seat) {
+  (column, row) = layout.card_corner(seat)
+  for line in 1..=layout.strand_height() {
+    text = if line == 1 { "  no trace" } else { "" }
+    frame.put(column, row + line, text.pad_end(layout.card_width()), palette.no_trace)
+  }
+}
+
+fn empty_card(edit picture: Pixels, layout: Layout, seat: Seat) {
+  (column, row) = layout.card_corner(seat)
+  for site in 0..site_count {
+    for line in 1..=layout.strand_height() {
+      picture.shade(column + layout.card_column(site), row + line, palette.empty(site))
+    }
+  }
+}
+
+// Several sites share a column, which is colored if any of them is. So no piece is too small to
+// see.
+fn paint_strand(
+  edit picture: Pixels,
+  layout: Layout,
+  corner: (Int, Int),
+  paint: Paint,
+  side: Side,
+) {
+  for site in 0..site_count {
+    ink = paint.at(side, site) else continue
+    for y in 0..layout.strand_height() {
+      picture.put(corner.0 + layout.card_column(site), corner.1 + y, palette.color(ink, site))
+    }
+  }
 }

@@ -27,6 +27,9 @@ pub type Shuffle = [Side; site_count]
 
 pub fn starts_chromosome(site: Int) -> Bool { chromosome_starts.has(site) }
 
+// Chromosomes are numbered from 0.
+pub fn chromosome_of(site: Site) -> Int { chromosome_starts.count(start => start <= site) - 1 }
+
 // Each chromosome starts from either of the parent's sets, and switches at each crossover.
 pub fn shuffle(edit rng: Rng) -> Shuffle {
   var sides: Shuffle = [:mother; site_count], side = Side.mother

@@ -1,6 +1,7 @@
 // Where each part of a scene goes in a window of some size.
 import ./app { seats_per_row }
-import ./village { Seat, population }
+import ./genome { Site, site_count }
+import ./village { Seat, Strand, population }
 
 pub const min_columns = 80
 pub const min_rows = 24
@@ -56,3 +57,17 @@ pub fn Layout.card_corner(self, seat: Seat) -> (Int, Int) {
     @cards_row + seat / seats_per_row * @card_height,
   )
 }
+
+// The height of each set of chromosomes on a card, in half rows. Both together take this many rows.
+pub fn Layout.strand_height(self) -> Int {
+  if @card_height >= 4 { 2 } else { 1 }
+}
+
+// Returns the column and the half row at which a set of chromosomes starts on its owner's card.
+pub fn Layout.strand_corner(self, strand: Strand) -> (Int, Int) {
+  (column, row) = @card_corner(strand.seat)
+  (column, 2 * (row + 1) + Int(strand.side) * @strand_height())
+}
+
+// How far across a card a site is.
+pub fn Layout.card_column(self, site: Site) -> Int { site * @card_width() / site_count }

@@ -1,12 +1,43 @@
 // What one moment of the exhibit shows, apart from where it goes on the screen.
-import ./village { population }
+import arrays
+import ./genome { Side, Site, site_count }
+import ./village { Depth, Seat, Village, population }
+
+// What a site is colored with. `rainbow` gives each site of the picked person's two sets its own
+// color, which it keeps wherever it goes.
+pub type Ink = rainbow(Side)
+
+// The ink on a person's two sets of chromosomes.
+pub data Paint { sets: [[Ink?; site_count]; 2] = [[none; site_count]; 2] }
+
+pub fn Paint.at(self, side: Side, site: Site) -> Ink? { @sets[Int(side)][site] }
+
+pub fn Paint.put(edit self, side: Side, site: Site, ink: Ink) { @sets[Int(side)][site] = ink }
+
+// An outsider has no part in the story. Someone who's gray is family, but holds none of its pieces.
+pub type Standing = outsider | gray | colored
 
 // One person in the generation on show.
-pub data Card { name: Text }
+pub data Card {
+  name: Text,
+  standing: Standing = :outsider,
+  lines: Size = 0,
+  paint: Paint = Paint {},
+}
+
+pub fn blank_cards(history: Village, depth: Depth) -> [Card; population] {
+  arrays.filled_by(seat => Card { name: history.person(depth, seat).name })
+}
 
 pub data Scene {
   // Two lines about the whole generation, and two about the person at the cursor.
   summary: [Text; 2],
   detail: [Text; 2],
   cards: [Card; population],
+}
+
+// The person who's most worth a look when a generation first appears.
+pub fn Scene.most_colored(self) -> Seat {
+  seat = @cards.find_max_by(card => card.paint.sets.sum(set => set.count(ink => ink is not none)))
+  seat else panic("a generation has people")
 }

@@ -1,7 +1,6 @@
 // What the screen shows, and what each key does.
 import extra/term_ui as ui
 import extra/tui { Frame }
-import ./ancestry_scene
 import ./app { App }
 import ./draw
 import ./layout { Layout, min_columns, min_rows }
@@ -21,6 +20,9 @@ fn handle_keys(edit app: App) {
   if ui.is_pressed(:right) { app.move_cursor(:right) }
   if ui.is_pressed(:up) { app.move_cursor(:up) }
   if ui.is_pressed(:down) { app.move_cursor(:down) }
+  if ui.is_pressed(:char(' ')) or ui.is_pressed(:enter) or is_typed('b') { app.step_back() }
+  if is_typed('f') { app.step_forward() }
+  if ui.is_pressed(:escape) { app.pick_again() }
   if is_typed('q') { ui.quit() }
 }
 
@@ -38,13 +40,21 @@ fn draw_screen(edit frame: Frame, app: App) {
   }
 
   frame.put(layout.left, layout.title_row, "Ancestors Who Left No Trace", palette.accent)
-  draw.scene(edit frame, layout, ancestry_scene.picking(app.history.value, app.cursor), app.cursor)
-  draw_keys(edit frame, layout, [("←↑↓→", "pick"), ("q", "quit")])
+  draw.scene(edit frame, layout, app.scene(), app.cursor)
+  draw_keys(edit frame, layout, keys(app))
 }
 
-fn draw_keys(edit frame: Frame, layout: Layout, keys: [(Str, Str)]) {
+fn keys(app: App) -> List<(Str, Str)> {
+  if app.is_picking() {
+    return [("←↑↓→", "pick"), ("Space", "step back"), ("q", "quit")]
+  }
+
+  [("←↑↓→", "look"), ("b", "back"), ("f", "forward"), ("Esc", "pick again"), ("q", "quit")]
+}
+
+fn draw_keys(edit frame: Frame, layout: Layout, hints: [(Str, Str)]) {
   var column = layout.left
-  for (key, action) in keys {
+  for (key, action) in hints {
     frame.put(column, layout.keys_row, key, palette.strong)
     column += key.char_count() + 1
     frame.put(column, layout.keys_row, action, palette.muted)

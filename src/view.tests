@@ -1,4 +1,6 @@
 // A Session runs the view with no terminal.
+import ./model
+import ./village
 
 const down = "\x1b[B"
 const right = "\x1b[C"
@@ -37,4 +39,27 @@ test "a small window asks for more room, and q still quits" {
   var visit = Visit.new(size: each((79, 24), (80, 23)))
   expect visit.press(each("q", "Q")).text().contains("enlarge the window")
   expect visit.session.has_quit()
+}
+
+test "on the screen, an ancestor has color or says that they left no trace" (
+  seed: Int,
+  steps: village.Depth,
+) {
+  var visit = Visit.new(seed, each((80, 24), (133, 41)))
+  frame = visit.press("b".repeat(steps))
+  layout = Layout.fit(frame.columns, frame.rows) else panic("it fits")
+  rows = frame.text().lines().map(line => line.pad_end(frame.columns).char_list())
+  labels = model.copy_down(visit.app.history.value, steps, 0)[0]
+  tree = model.tree_row(visit.app.history.value, 0, 0, steps)
+  for seat in 0..36 {
+    (column, row) = layout.card_corner(seat)
+    var body = ""
+    for line in 1..=layout.strand_height() {
+      for char in rows[row + line][column..column + layout.card_width()] { body.push_char(char) }
+    }
+
+    has_piece = (labels.mother + labels.father).any(label => label.seat == seat)
+    expect (body.contains("▀") or body.contains("▄")) == has_piece
+    expect body.contains("no trace") == (tree.has(seat) and not has_piece)
+  }
 }

@@ -1,4 +1,5 @@
 // Phrases that the scenes share.
+import ./genome { site_count }
 import ./village { Depth, Seat, Sex, Village, birth_year, founding_depth }
 
 pub table child(sex: Sex) -> Str {
@@ -15,3 +16,41 @@ pub fn introduction(history: Village, depth: Depth, seat: Seat) -> Text {
   father = history.person(depth + 1, history.parent(depth, seat, :father))
   "{born}, is the {child(person.sex)} of {mother.name} and {father.name}."
 }
+
+pub table them(sex: Sex) -> Str {
+  :female => "her"
+  :male   => "him"
+}
+
+pub table theirs(sex: Sex) -> Str {
+  :female => "hers"
+  :male   => "his"
+}
+
+table parent(sex: Sex) -> Str {
+  :female => "mother"
+  :male   => "father"
+}
+
+// Extends a word such as "mother" or "son" over this many generations.
+fn removed(relation: Str, generations: Int) -> Text {
+  require generations >= 1
+
+  match generations {
+    1 => relation
+    2 => "grand{relation}"
+    3 => "great-grand{relation}"
+    else => "{generations - 2}× great-grand{relation}"
+  }
+}
+
+pub fn forebear(sex: Sex, generations: Int) -> Text { removed(parent(sex), generations) }
+
+// Says nothing if there's just one.
+pub fn along_lines(lines: Size) -> Text {
+  if lines > 1 { " along {lines.with_commas()} lines" } else { "" }
+}
+
+// The share of one person's chromosomes that this many sites make up. A site is nearly 1%, so this
+// never rounds something to nothing, or a part to the whole.
+pub fn percent(sites: Size) -> Text { "{(100 * sites + site_count) / (2 * site_count)}%" }

@@ -1,0 +1,34 @@
+// A picture with two pixels to a cell, one above the other, that's laid over the screen's text.
+import extra/tui { Color, Frame, Style }
+import ./palette
+
+// `backdrop` shows wherever a half has no pixel.
+type Cell { top: Color? = none, bottom: Color? = none, backdrop: Color = palette.page }
+
+pub type Pixels { cells: Map<(Int, Int), Cell> }
+
+pub fn Pixels.new() -> Pixels { Pixels { cells: Map() } }
+
+pub fn Pixels.shade(edit self, column: Int, row: Int, backdrop: Color) {
+  @cells.get_or_insert((column, row), Cell {}).backdrop = backdrop
+}
+
+// `y` counts half rows.
+pub fn Pixels.put(edit self, column: Int, y: Int, color: Color) {
+  edit cell = @cells.get_or_insert((column, y.floor_div(2)), Cell {})
+  if y.floor_mod(2) == 0 { cell.top = color } else { cell.bottom = color }
+}
+
+// A pixel is a glyph wherever it can be, so that it still shows on a terminal with no colors.
+pub fn Pixels.draw(self, edit frame: Frame) {
+  for (column, row), cell in @cells {
+    (glyph, color, background) = match (cell.top, cell.bottom) {
+      (some(top), some(bottom)) => ("▀", top, bottom)
+      (some(top), none) => ("▀", top, cell.backdrop)
+      (none, some(bottom)) => ("▄", bottom, cell.backdrop)
+      (none, none) => (" ", cell.backdrop, cell.backdrop)
+    }
+
+    frame.put(column, row, glyph, Style { color, background })
+  }
+}
