@@ -14,33 +14,39 @@ pub fn village(seed: Int) -> Village {
   var rng = random.new(seed)
   name = names.place_name(edit rng)
 
-  // These grow from the founders down, and are turned around at the end.
-  var people = [generation([], edit rng)].list(), births = List<[Birth; population]>()
-  for _ in 0..founding_depth {
-    parents = people[people.size - 1]
-    couples = marry(parents, births.last(), edit rng)
+  // A name is used again only after a gap, and never one of today's. So no villager is shown among
+  // ancestors who have their name, and no child is named like a parent.
+  var people = [generation([], edit rng)].list()
+  for depth in 0..founding_depth {
+    taken = people[0].list() + people[depth].list()
+    people.push(generation(taken, edit rng))
+  }
+
+  // This grows from the founders down, and is turned around at the end.
+  var births = List<[Birth; population]>()
+  for depth in reverse 0..founding_depth {
+    couples = marry(people[depth + 1], births.last(), edit rng)
     births.push(have_children(couples, edit rng))
-    people.push(generation(parents, edit rng))
   }
 
   Village {
     name,
-    people: arrays.filled_by(depth => people[founding_depth - depth]),
+    people: arrays.filled_by(depth => people[depth]),
     births: arrays.filled_by(depth => births[founding_depth - 1 - depth]),
   }
 }
 
-// Half are women. Nobody shares a name with anyone in this generation or in their parents'.
-fn generation(parents: [Person], edit rng: Rng) -> [Person; population] {
+// Half are women. Nobody shares a name with another of them, or with anyone in `taken`.
+fn generation(taken: [Person], edit rng: Rng) -> [Person; population] {
   var sexes = List.filled_by(population, seat => if seat % 2 == 0 { Sex.female } else { Sex.male })
   rng.shuffle(edit sexes)
 
-  var named = copy parents
+  var named = copy taken
   for sex in sexes {
     named.push(Person { name: names.unused_name(sex, named, edit rng), sex })
   }
 
-  arrays.filled_by(seat => named[parents.size + seat])
+  arrays.filled_by(seat => named[taken.size + seat])
 }
 
 // Pairs everyone off, and draws again if a sister and a brother were paired. Families are small, so

@@ -37,3 +37,11 @@ test "names are short, and tell apart everyone in two generations in a row" (see
     expect Set.of(both).size == 2 * population and both.all(name => name.size <= 6)
   }
 }
+
+test "nobody in the past has the name of one of today's villagers" (seed: Int) {
+  place = village(seed)
+  today = Set.of(place.people[0].map(person => person.name))
+  for depth in 1..=founding_depth {
+    expect place.people[depth].all(person => not today.has(person.name))
+  }
+}
