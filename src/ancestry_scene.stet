@@ -1,14 +1,14 @@
 // The scenes of a walk back through one villager's ancestors.
 import ./ancestry { Ancestor, Trace }
 import ./genome { Side }
-import ./scene { Card, Scene }
+import ./scene { Band, Scene, Strip }
 import ./village { Depth, Seat, Village, birth_year, population }
 import ./words
 
 pub fn build(history: Village, villager: Seat, depth: Depth, cursor: Seat) -> Scene {
   traced = ancestry.trace_back(history, villager, depth)
   ancestors = ancestry.ancestors(history, villager, depth)
-  var cards = scene.blank_cards(history, depth)
+  var cards = scene.blank_cards(history, depth, is_picking: depth == 0)
   for ancestor in ancestors {
     cards[ancestor.seat].standing = if ancestor.left_no_trace() { :gray } else { :colored }
     cards[ancestor.seat].lines = ancestor.lines
@@ -24,10 +24,28 @@ pub fn build(history: Village, villager: Seat, depth: Depth, cursor: Seat) -> Sc
 
   name = history.person(0, villager).name
   Scene {
+    caption: if depth == 0 {
+      "{name}'s three pairs of chromosomes"
+    } else {
+      "{name}'s chromosomes, and who carried each piece in {birth_year(depth)}"
+    },
+    strips: Side.all.map(side => strip(history, depth, cursor, traced, side)),
     summary: if depth == 0 { invitation(history) } else { summary(name, depth, traced, ancestors) },
     detail: detail(history, name, depth, cursor, ancestors),
     cards,
   }
+}
+
+fn strip(history: Village, depth: Depth, cursor: Seat, traced: Trace, side: Side) -> Strip {
+  bands = traced.pieces(side).map(piece => Band {
+    start: piece.start,
+    end: piece.end,
+    ink: :rainbow(side),
+    label: if depth == 0 { "" } else { history.person(depth, piece.source.seat).name },
+    is_selected: depth > 0 and piece.source.seat == cursor,
+  })
+
+  Strip { title: "from {side.name}", bands }
 }
 
 fn invitation(history: Village) -> [Text; 2] {

@@ -1,18 +1,34 @@
 // Draws a scene.
 import extra/tui { Frame, Style }
+import ./draw_strips
 import ./genome { Side, site_count }
 import ./layout { Layout }
 import ./palette
 import ./pixels { Pixels }
 import ./scene { Card, Paint, Scene }
-import ./village { Seat, Strand }
+import ./village { Depth, Seat, Strand, birth_year, founding_depth }
 
 pub fn background(edit frame: Frame) {
   blank = " ".repeat(frame.columns)
   for row in 0..frame.rows { frame.put(0, row, blank, palette.plain) }
 }
 
+// Lists the generations by year of birth, the earliest on the left.
+pub fn timeline(edit frame: Frame, layout: Layout, current: Depth) {
+  for depth in 0..=founding_depth {
+    column = layout.left + (founding_depth - depth) * (layout.width - 6) / founding_depth
+    (text, style) = if depth == current {
+      ("[{birth_year(depth)}]", palette.accent)
+    } else {
+      (" {birth_year(depth)} ", palette.name(:outsider))
+    }
+
+    frame.put(column, layout.title_row + 1, text, style)
+  }
+}
+
 pub fn scene(edit frame: Frame, layout: Layout, shown: Scene, cursor: Seat) {
+  draw_strips.draw(edit frame, layout, shown)
   frame.put(layout.left, layout.summary_row, shown.summary[0], palette.strong)
   frame.put(layout.left, layout.summary_row + 1, shown.summary[1], palette.plain)
   for line, text in shown.detail {
@@ -23,7 +39,7 @@ pub fn scene(edit frame: Frame, layout: Layout, shown: Scene, cursor: Seat) {
   for seat, card in shown.cards {
     card_title(edit frame, layout, seat, card, seat == cursor)
     match card.standing {
-      :outsider => {}
+      :candidate | :outsider => {}
       :gray => gray_card(edit frame, layout, seat)
       :colored => empty_card(edit picture, layout, seat)
     }

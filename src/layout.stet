@@ -1,6 +1,6 @@
 // Where each part of a scene goes in a window of some size.
 import ./app { seats_per_row }
-import ./genome { Site, site_count }
+import ./genome { Site, chromosome_starts, site_count }
 import ./village { Seat, Strand, population }
 
 pub const min_columns = 80
@@ -9,12 +9,15 @@ pub const min_rows = 24
 // Any wider, and the eye can't take in a generation at once.
 const max_width = 150
 
+const strip_title_width = 14
+const chromosome_gap = 2
 const card_rows = population / seats_per_row
 
 pub data Layout {
   left: Int,
   width: Int,
   title_row: Int,
+  strips_row: Int,
   summary_row: Int,
   cards_row: Int,
   detail_row: Int,
@@ -32,13 +35,15 @@ pub fn Layout.fit(columns: Size, rows: Size) -> Layout? {
   spare = rows - min_rows - (card_height - 2) * card_rows
   gap = min(spare / 4, 1)
   title_row = (spare - 4 * gap) / 2
-  summary_row = title_row + 7 + 2 * gap
+  strips_row = title_row + 2 + gap
+  summary_row = strips_row + 5 + gap
   cards_row = summary_row + 2 + gap
   detail_row = cards_row + card_rows * card_height
   Layout {
     left: (columns - width) / 2,
     width,
     title_row,
+    strips_row,
     summary_row,
     cards_row,
     detail_row,
@@ -71,3 +76,10 @@ pub fn Layout.strand_corner(self, strand: Strand) -> (Int, Int) {
 
 // How far across a card a site is.
 pub fn Layout.card_column(self, site: Site) -> Int { site * @card_width() / site_count }
+
+// Returns the first column of a site on a strip, and the one after its last.
+pub fn Layout.strip_columns(self, site: Site) -> (Int, Int) {
+  room = @width - strip_title_width - (chromosome_starts.size - 1) * chromosome_gap
+  start = @left + strip_title_width + genome.chromosome_of(site) * chromosome_gap
+  (start + site * room / site_count, start + (site + 1) * room / site_count)
+}

@@ -9,3 +9,15 @@ test "everything is inside the window" (columns: u8, rows: u8) {
   expect layout.title_row >= 0 and row + layout.card_height <= layout.detail_row
   expect layout.keys_row < Int(rows)
 }
+
+test "each site of a strip has columns of its own, at any width" {
+  layout = Layout.fit(each(80..160), 24) else panic("it fits")
+  var used = layout.left
+  for site in 0..site_count {
+    (from, to) = layout.strip_columns(site)
+    expect used <= from < to
+    used = to
+  }
+
+  expect used == layout.left + layout.width
+}

@@ -3,7 +3,10 @@ import extra/tui { Color, Style }
 import ./genome { Site, site_count }
 import ./scene { Ink, Standing }
 
-pub const page: Color = :rgb(16, 18, 26)
+type Rgb = (u8, u8, u8)
+
+const page_rgb: Rgb = (16, 18, 26)
+pub const page = to_color(page_rgb)
 
 pub const plain = Style { color: :rgb(222, 224, 230), background: page }
 pub const strong = Style { color: :rgb(255, 255, 255), background: page, bold: true }
@@ -13,9 +16,10 @@ pub const selected = Style { ..strong, reverse: true }
 pub const no_trace = Style { color: :rgb(170, 170, 170), background: :rgb(72, 72, 72) }
 
 pub table name(standing: Standing) -> Style {
-  :outsider => Style { color: :rgb(84, 92, 122), background: page }
-  :gray     => Style { color: :rgb(150, 150, 150), background: page }
-  :colored  => strong
+  :candidate => plain
+  :outsider  => Style { color: :rgb(84, 92, 122), background: page }
+  :gray      => Style { color: :rgb(150, 150, 150), background: page }
+  :colored   => strong
 }
 
 // A site with no ink. Neighboring chromosomes differ a little.
@@ -23,30 +27,41 @@ pub fn empty(site: Site) -> Color {
   if genome.chromosome_of(site) % 2 == 0 { :rgb(30, 36, 64) } else { :rgb(40, 48, 82) }
 }
 
-pub fn color(ink: Ink, site: Site) -> Color {
+pub fn color(ink: Ink, site: Site) -> Color { to_color(ink_rgb(ink, site)) }
+
+// A band's text is cut out of its color by reverse video, which works with no colors too.
+pub fn band(ink: Ink?, site: Site, is_faded: Bool) -> Style {
+  bright = ink_rgb(ink else return no_trace, site)
+  shade = if is_faded { mix(bright, page_rgb, 1, 3) } else { bright }
+  Style { color: to_color(shade), background: page, reverse: true }
+}
+
+const warm: [Rgb; 4] = [(255, 105, 190), (255, 92, 92), (255, 155, 50), (250, 228, 80)]
+const cool: [Rgb; 4] = [(120, 225, 100), (50, 215, 205), (80, 155, 255), (180, 135, 255)]
+
+fn ink_rgb(ink: Ink, site: Site) -> Rgb {
   match ink {
     :rainbow(:mother) => along(warm, site)
     :rainbow(:father) => along(cool, site)
   }
 }
 
-type Rgb = (u8, u8, u8)
-
-const warm: [Rgb; 4] = [(255, 105, 190), (255, 92, 92), (255, 155, 50), (250, 228, 80)]
-const cool: [Rgb; 4] = [(120, 225, 100), (50, 215, 205), (80, 155, 255), (180, 135, 255)]
-
 // Blends from the first of these colors at the first site to the last at the end.
-fn along(stops: [Rgb; 4], site: Site) -> Color {
+fn along(stops: [Rgb; 4], site: Site) -> Rgb {
   stretch = site_count / 3
-  (from, to) = (stops[site / stretch], stops[site / stretch + 1])
-  part = site % stretch
-  :rgb(
-    mix(from.0, to.0, part, stretch),
-    mix(from.1, to.1, part, stretch),
-    mix(from.2, to.2, part, stretch),
+  mix(stops[site / stretch], stops[site / stretch + 1], site % stretch, stretch)
+}
+
+fn mix(from: Rgb, to: Rgb, part: Int, whole: Int) -> Rgb {
+  (
+    mix_channel(from.0, to.0, part, whole),
+    mix_channel(from.1, to.1, part, whole),
+    mix_channel(from.2, to.2, part, whole),
   )
 }
 
-fn mix(from: u8, to: u8, part: Int, whole: Int) -> u8 {
+fn mix_channel(from: u8, to: u8, part: Int, whole: Int) -> u8 {
   u8(Int(from) + (Int(to) - Int(from)) * part / whole)
 }
+
+fn to_color(rgb: Rgb) -> Color { :rgb(rgb.0, rgb.1, rgb.2) }

@@ -14,8 +14,9 @@ pub fn Paint.at(self, side: Side, site: Site) -> Ink? { @sets[Int(side)][site] }
 
 pub fn Paint.put(edit self, side: Side, site: Site, ink: Ink) { @sets[Int(side)][site] = ink }
 
-// An outsider has no part in the story. Someone who's gray is family, but holds none of its pieces.
-pub type Standing = outsider | gray | colored
+// A candidate is waiting to be picked, and an outsider has no part in the story. Someone who's gray
+// is family, but holds none of its pieces.
+pub type Standing = candidate | outsider | gray | colored
 
 // One person in the generation on show.
 pub data Card {
@@ -25,11 +26,21 @@ pub data Card {
   paint: Paint = Paint {},
 }
 
-pub fn blank_cards(history: Village, depth: Depth) -> [Card; population] {
-  arrays.filled_by(seat => Card { name: history.person(depth, seat).name })
+pub fn blank_cards(history: Village, depth: Depth, is_picking: Bool) -> [Card; population] {
+  standing: Standing = if is_picking { :candidate } else { :outsider }
+  arrays.filled_by(seat => Card { name: history.person(depth, seat).name, standing })
 }
 
+// The sites from `start` up to `end`. A band is selected if it has to do with the person at the
+// cursor.
+pub data Band { start: Site, end: Size, ink: Ink?, label: Text = "", is_selected: Bool = false }
+
+// One of a picked person's two sets of chromosomes.
+pub data Strip { title: Text, bands: List<Band> }
+
 pub data Scene {
+  caption: Text,
+  strips: List<Strip>,
   // Two lines about the whole generation, and two about the person at the cursor.
   summary: [Text; 2],
   detail: [Text; 2],

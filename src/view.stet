@@ -40,6 +40,7 @@ fn draw_screen(edit frame: Frame, app: App) {
   }
 
   frame.put(layout.left, layout.title_row, "Ancestors Who Left No Trace", palette.accent)
+  draw.timeline(edit frame, layout, app.depth)
   draw.scene(edit frame, layout, app.scene(), app.cursor)
   draw_keys(edit frame, layout, keys(app))
 }

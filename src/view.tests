@@ -63,3 +63,9 @@ test "on the screen, an ancestor has color or says that they left no trace" (
     expect body.contains("no trace") == (tree.has(seat) and not has_piece)
   }
 }
+
+test "the timeline marks the generation on show" {
+  var visit = Visit.new()
+  expect visit.render().text().contains("1975 [2000]")
+  expect visit.press("bbbf").text().contains("1925 [1950] 1975")
+}

@@ -1,0 +1,42 @@
+// Draws the picked people's chromosomes at full size, above the cards.
+import extra/tui { Frame }
+import ./layout { Layout }
+import ./palette
+import ./scene { Band, Scene }
+
+pub fn draw(edit frame: Frame, layout: Layout, shown: Scene) {
+  // A single pair of strips has room to spare, and sits a row lower.
+  top = layout.strips_row + if shown.strips.size <= 2 { 1 } else { 0 }
+  frame.put(layout.left, top, shown.caption, palette.muted)
+
+  has_selection = shown.strips.any(strip => strip.bands.any(band => band.is_selected))
+  for line, strip in shown.strips {
+    row = top + 1 + line
+    frame.put(layout.left, row, strip.title, palette.plain)
+    for band in strip.bands {
+      draw_band(edit frame, layout, row, band, has_selection and not band.is_selected)
+    }
+  }
+}
+
+fn draw_band(edit frame: Frame, layout: Layout, row: Int, band: Band, is_faded: Bool) {
+  (first, _) = layout.strip_columns(band.start)
+  (_, end) = layout.strip_columns(band.end - 1)
+  glyphs = band_text(band, end - first).char_list()
+  for site in band.start..band.end {
+    style = palette.band(band.ink, site, is_faded)
+    (from, to) = layout.strip_columns(site)
+    for column in from..to { frame.put(column, row, "{glyphs[column - first]}", style) }
+  }
+}
+
+// A band begins with a crack, has its label if that fits, and is dotted if it's selected.
+fn band_text(band: Band, width: Int) -> Text {
+  if band.ink is none { return "·".repeat(width) }
+
+  fill = if band.is_selected { "•" } else { " " }
+  if width == 1 and band.is_selected { return fill }
+
+  label = if band.label.char_count() < width { band.label[..] } else { "" }
+  "▏{label}{fill.repeat(width - 1 - label.char_count())}"
+}
