@@ -1,5 +1,6 @@
 // What the visitor is looking at, and what they can do. This module knows nothing about the screen.
 import ./ancestry_scene
+import ./flight { Flight }
 import ./invent
 import ./scene { Scene }
 import ./village { Depth, Seat, Village, founding_depth, population }
@@ -17,6 +18,8 @@ pub type App {
   pub readonly cursor: Seat = 0,
   // Whose pieces are followed. Until the first step, that's whoever is at the cursor.
   pub readonly picked: Seat = 0,
+  // The step that's being animated. Everything else already describes where it ends.
+  pub readonly flight: Flight? = none,
 }
 
 pub fn App.new(seed: Int) -> App { App { seed, history: Frozen.of(invent.village(seed)) } }
@@ -37,20 +40,32 @@ pub fn App.move_cursor(edit self, direction: Direction) {
   }
 
   @cursor = (@cursor + step).floor_mod(population)
-  if @is_picking() { @picked = @cursor }
+  if @is_picking() { (@picked, @flight) = (@cursor, none) }
 }
 
 pub fn App.step_back(edit self) {
-  if @depth < founding_depth { @go_to(@depth + 1) }
+  if @depth == founding_depth { return }
+  departure = Flight.new(@history.value, @depth, @scene(), :to_parents)
+  @go_to(@depth + 1)
+  @flight = departure
 }
 
 pub fn App.step_forward(edit self) {
-  if @depth > 0 { @go_to(@depth - 1) }
+  if @depth == 0 { return }
+  @go_to(@depth - 1)
+  @flight = Flight.new(@history.value, @depth, @scene(), :to_children)
 }
 
 pub fn App.pick_again(edit self) { @go_to(0) }
 
+pub fn App.animate(edit self) {
+  edit current = @flight else return
+  current.advance()
+  if current.has_landed() { @flight = none }
+}
+
 fn App.go_to(edit self, depth: Depth) {
   @depth = depth
+  @flight = none
   @cursor = if @is_picking() { @picked } else { @scene().most_colored() }
 }

@@ -1,11 +1,12 @@
 // Draws a scene.
 import extra/tui { Frame, Style }
 import ./draw_strips
-import ./genome { Side, site_count }
+import ./flight { Flight }
+import ./genome { Side, Site, site_count }
 import ./layout { Layout }
 import ./palette
 import ./pixels { Pixels }
-import ./scene { Card, Paint, Scene }
+import ./scene { Card, Ink, Paint, Scene }
 import ./village { Depth, Seat, Strand, birth_year, founding_depth }
 
 pub fn background(edit frame: Frame) {
@@ -27,7 +28,7 @@ pub fn timeline(edit frame: Frame, layout: Layout, current: Depth) {
   }
 }
 
-pub fn scene(edit frame: Frame, layout: Layout, shown: Scene, cursor: Seat) {
+pub fn scene(edit frame: Frame, layout: Layout, shown: Scene, cursor: Seat, flight: Flight?) {
   draw_strips.draw(edit frame, layout, shown)
   frame.put(layout.left, layout.summary_row, shown.summary[0], palette.strong)
   frame.put(layout.left, layout.summary_row + 1, shown.summary[1], palette.plain)
@@ -37,30 +38,25 @@ pub fn scene(edit frame: Frame, layout: Layout, shown: Scene, cursor: Seat) {
 
   var picture = Pixels.new()
   for seat, card in shown.cards {
-    card_title(edit frame, layout, seat, card, seat == cursor)
-    match card.standing {
+    // Nobody goes gray until the pieces have landed.
+    standing = if card.standing is :gray and flight is not none { :colored } else { card.standing }
+    style = if seat == cursor { palette.selected } else { palette.name(standing) }
+    card_title(edit frame, layout, seat, card, style)
+    match standing {
       :candidate | :outsider => {}
       :gray => gray_card(edit frame, layout, seat)
       :colored => empty_card(edit picture, layout, seat)
     }
 
-    for side in Side.all {
-      paint_strand(
-        edit picture,
-        layout,
-        layout.strand_corner(Strand { seat, side }),
-        card.paint,
-        side,
-      )
-    }
+    if flight is none { paint_card(edit picture, layout, seat, card.paint) }
   }
 
+  if flight is some(current) { paint_flight(edit picture, layout, current) }
   picture.draw(edit frame)
 }
 
-fn card_title(edit frame: Frame, layout: Layout, seat: Seat, card: Card, has_cursor: Bool) {
+fn card_title(edit frame: Frame, layout: Layout, seat: Seat, card: Card, style: Style) {
   (column, row) = layout.card_corner(seat)
-  style = if has_cursor { palette.selected } else { palette.name(card.standing) }
   badge = if card.lines > 1 { " ×{card.lines}" } else { "" }
   frame.put(column, row, "{card.name}{badge}".pad_end(layout.card_width()), style)
 }
@@ -82,19 +78,27 @@ fn empty_card(edit picture: Pixels, layout: Layout, seat: Seat) {
   }
 }
 
+fn paint_card(edit picture: Pixels, layout: Layout, seat: Seat, paint: Paint) {
+  for side in Side.all {
+    corner = layout.strand_corner(Strand { seat, side })
+    for site in 0..site_count {
+      if paint.at(side, site) is some(ink) { paint_site(edit picture, layout, corner, site, ink) }
+    }
+  }
+}
+
+fn paint_flight(edit picture: Pixels, layout: Layout, flight: Flight) {
+  for mover in flight.movers {
+    (from, to) = (layout.strand_corner(mover.from), layout.strand_corner(mover.to))
+    corner = (flight.between(from.0, to.0), flight.between(from.1, to.1))
+    paint_site(edit picture, layout, corner, mover.site, mover.ink)
+  }
+}
+
 // Several sites share a column, which is colored if any of them is. So no piece is too small to
 // see.
-fn paint_strand(
-  edit picture: Pixels,
-  layout: Layout,
-  corner: (Int, Int),
-  paint: Paint,
-  side: Side,
-) {
-  for site in 0..site_count {
-    ink = paint.at(side, site) else continue
-    for y in 0..layout.strand_height() {
-      picture.put(corner.0 + layout.card_column(site), corner.1 + y, palette.color(ink, site))
-    }
+fn paint_site(edit picture: Pixels, layout: Layout, corner: (Int, Int), site: Site, ink: Ink) {
+  for y in 0..layout.strand_height() {
+    picture.put(corner.0 + layout.card_column(site), corner.1 + y, palette.color(ink, site))
   }
 }

@@ -3,6 +3,7 @@ import extra/term_ui as ui
 import extra/tui { Frame }
 import ./app { App }
 import ./draw
+import ./flight
 import ./layout { Layout, min_columns, min_rows }
 import ./palette
 
@@ -12,6 +13,7 @@ pub fn random_seed() -> Int { 1 + Random.below(9999) }
 // This runs again after every key or timer, so it changes the state only inside a handler.
 pub fn show(edit app: App) {
   handle_keys(edit app)
+  if app.flight is not none and ui.every("flight", flight.frame_time) { app.animate() }
   ui.canvas((edit frame) => draw_screen(edit frame, app))
 }
 
@@ -41,7 +43,7 @@ fn draw_screen(edit frame: Frame, app: App) {
 
   frame.put(layout.left, layout.title_row, "Ancestors Who Left No Trace", palette.accent)
   draw.timeline(edit frame, layout, app.depth)
-  draw.scene(edit frame, layout, app.scene(), app.cursor)
+  draw.scene(edit frame, layout, app.scene(), app.cursor, app.flight)
   draw_keys(edit frame, layout, keys(app))
 }
 

@@ -15,9 +15,16 @@ fn Visit.render(edit self) -> Frame {
   @session.render((edit provider) => with ui.View = edit provider { show(edit @app) })
 }
 
-// Returns the screen after these keys are typed.
+// Returns the screen after these keys are typed, and any pieces have landed.
 fn Visit.press(edit self, keys: Str) -> Frame {
   @session.send_keys(keys, uses_alt: false)
+  _ = @render()
+  while @app.flight is not none { _ = @next_frame() }
+  @render()
+}
+
+fn Visit.next_frame(edit self) -> Frame {
+  @session.advance(flight.frame_time)
   @render()
 }
 
@@ -68,4 +75,20 @@ test "the timeline marks the generation on show" {
   var visit = Visit.new()
   expect visit.render().text().contains("1975 [2000]")
   expect visit.press("bbbf").text().contains("1925 [1950] 1975")
+}
+
+test "pieces fly for under a second, and only then does anyone go gray" {
+  var visit = Visit.new()
+  _ = visit.press("bbbbb")
+  visit.session.send_keys("b")
+  var screens = Set.of([visit.render().text()].list()), elapsed = 0s
+  while visit.app.flight is not none {
+    expect not visit.render().text().contains("  no trace")
+    screens.add(visit.next_frame().text())
+    elapsed += flight.frame_time
+  }
+
+  expect screens.size > 10 and elapsed < 1s
+  expect visit.render().text().contains("  no trace")
+  expect visit.session.next_timeout() is none
 }

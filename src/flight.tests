@@ -1,0 +1,31 @@
+import ./ancestry_scene
+import ./invent
+
+test "a flight goes from its start to its end without turning back" (from: u8, to: u8) {
+  var flight = Flight { movers: [] }, at = Int(from)
+  expect flight.between(from, to) == at
+  while not flight.has_landed() {
+    flight.advance()
+    next = flight.between(from, to)
+    expect (Int(to) - next).abs() <= (Int(to) - at).abs()
+    at = next
+  }
+
+  expect at == to
+}
+
+test "pieces land just where the next scene shows them" (seed: Int, step: u8) {
+  history = invent.village(seed)
+  depth = Int(step) % 12
+  parents = ancestry_scene.build(history, 0, depth + 1, 0)
+  flight = Flight.new(history, depth, ancestry_scene.build(history, 0, depth, 0), :to_parents)
+  landings = Set.of(flight.movers.map(mover => (mover.to, mover.site)))
+  for seat, card in parents.cards {
+    for side in Side.all {
+      for site in 0..site_count {
+        expect landings.has((Strand { seat, side }, site))
+          == (card.paint.at(side, site) is not none)
+      }
+    }
+  }
+}
