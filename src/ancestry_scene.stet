@@ -58,7 +58,7 @@ fn invitation(history: Village) -> [Text; 2] {
 fn summary(name: Str, depth: Depth, traced: Trace, ancestors: [Ancestor]) -> [Text; 2] {
   lines = ancestors.sum(ancestor => ancestor.lines)
   gray = ancestors.count(ancestor => ancestor.left_no_trace())
-  ago = "{depth.with_noun("generation", "generations")} back"
+  ago = "{words.generations(depth)} back"
   pieces = "{name}'s chromosomes are in {traced.from_mother.size + traced.from_father.size} pieces"
   [
     if lines == ancestors.size {

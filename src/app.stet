@@ -67,5 +67,5 @@ pub fn App.animate(edit self) {
 fn App.go_to(edit self, depth: Depth) {
   @depth = depth
   @flight = none
-  @cursor = if @is_picking() { @picked } else { @scene().most_colored() }
+  @cursor = if @is_picking() { @picked } else { @scene().most_notable() }
 }

@@ -43,6 +43,11 @@ fn ink_rgb(ink: Ink, site: Site) -> Rgb {
   match ink {
     :rainbow(:mother) => along(warm, site)
     :rainbow(:father) => along(cool, site)
+    :unshared(:first) => (122, 58, 100)
+    :unshared(:second) => (44, 90, 135)
+    :shared(:first) => (255, 115, 195)
+    :shared(:second) => (85, 200, 255)
+    :met => (255, 214, 70)
   }
 }
 

@@ -3,9 +3,17 @@ import arrays
 import ./genome { Side, Site, site_count }
 import ./village { Depth, Seat, Village, population }
 
-// What a site is colored with. `rainbow` gives each site of the picked person's two sets its own
-// color, which it keeps wherever it goes.
-pub type Ink = rainbow(Side)
+// One of two villagers who are being compared.
+pub type Partner = first | second
+
+// What a site is colored with.
+pub type Ink =
+  // Each site of the picked person's two sets has its own color, which it keeps wherever it goes.
+  | rainbow(Side)
+  // With two villagers, each has a color, until a stretch that they share has met.
+  | unshared(Partner)
+  | shared(Partner)
+  | met
 
 // The ink on a person's two sets of chromosomes.
 pub data Paint { sets: [[Ink?; site_count]; 2] = [[none; site_count]; 2] }
@@ -13,6 +21,8 @@ pub data Paint { sets: [[Ink?; site_count]; 2] = [[none; site_count]; 2] }
 pub fn Paint.at(self, side: Side, site: Site) -> Ink? { @sets[Int(side)][site] }
 
 pub fn Paint.put(edit self, side: Side, site: Site, ink: Ink) { @sets[Int(side)][site] = ink }
+
+fn Paint.site_count(self) -> Int { @sets.sum(set => set.count(ink => ink is not none)) }
 
 // A candidate is waiting to be picked, and an outsider has no part in the story. Someone who's gray
 // is family, but holds none of its pieces.
@@ -23,6 +33,7 @@ pub data Card {
   name: Text,
   standing: Standing = :outsider,
   lines: Size = 0,
+  is_starred: Bool = false,
   paint: Paint = Paint {},
 }
 
@@ -48,7 +59,7 @@ pub data Scene {
 }
 
 // The person who's most worth a look when a generation first appears.
-pub fn Scene.most_colored(self) -> Seat {
-  seat = @cards.find_max_by(card => card.paint.sets.sum(set => set.count(ink => ink is not none)))
+pub fn Scene.most_notable(self) -> Seat {
+  seat = @cards.find_max_by(card => (card.is_starred, card.paint.site_count()))
   seat else panic("a generation has people")
 }

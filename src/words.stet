@@ -33,18 +33,22 @@ table parent(sex: Sex) -> Str {
 }
 
 // Extends a word such as "mother" or "son" over this many generations.
-fn removed(relation: Str, generations: Int) -> Text {
-  require generations >= 1
+fn removed(relation: Str, steps: Int) -> Text {
+  require steps >= 1
 
-  match generations {
+  match steps {
     1 => relation
     2 => "grand{relation}"
     3 => "great-grand{relation}"
-    else => "{generations - 2}× great-grand{relation}"
+    4 => "2nd great-grand{relation}"
+    5 => "3rd great-grand{relation}"
+    else => "{steps - 2}th great-grand{relation}"
   }
 }
 
-pub fn forebear(sex: Sex, generations: Int) -> Text { removed(parent(sex), generations) }
+pub fn forebear(sex: Sex, steps: Int) -> Text { removed(parent(sex), steps) }
+
+pub fn generations(count: Int) -> Text { count.with_noun("generation", "generations") }
 
 // Says nothing if there's just one.
 pub fn along_lines(lines: Size) -> Text {

@@ -1,0 +1,182 @@
+// The scenes of a walk back with two villagers, whose shared stretches meet along the way.
+import arrays
+import ./ancestry { Ancestor }
+import ./genome { Side, Site, site_count }
+import ./kinship { Meeting, Stretch }
+import ./pieces
+import ./scene { Band, Ink, Partner, Scene, Strip }
+import ./village { Depth, Seat, Strand, Village, birth_year }
+import ./words
+
+// What all the parts of one scene are made from.
+type Walk {
+  history: read Village,
+  villagers: [Seat; 2],
+  depth: Depth,
+  cursor: Seat,
+  stretches: List<Stretch>,
+  ancestors: [List<Ancestor>; 2],
+}
+
+pub fn build(history: Village, first: Seat, second: Seat, depth: Depth, cursor: Seat) -> Scene {
+  walk = Walk {
+    history,
+    villagers: [first, second],
+    depth,
+    cursor,
+    stretches: kinship.shared_stretches(history, first, second),
+    ancestors: [
+      ancestry.ancestors(history, first, depth),
+      ancestry.ancestors(history, second, depth),
+    ],
+  }
+
+  Scene {
+    caption: if depth == 0 {
+      "Bright stretches are shared, and show the year in which they meet"
+    } else {
+      "A shared stretch turns gold where it meets, and takes that ancestor's name"
+    },
+    strips: Partner.all.flat_map(partner => Side.all.map(side => walk.strip(partner, side))),
+    summary: if depth == 0 { walk.invitation() } else { walk.summary() },
+    detail: walk.detail(),
+    cards: walk.cards(),
+  }
+}
+
+fn Walk.name(self, partner: Partner) -> Str { @history.person(0, @villagers[Int(partner)]).name }
+
+fn Walk.both_names(self) -> Text { "{@name(:first)} and {@name(:second)}" }
+
+fn Walk.ancestor(self, partner: Partner, seat: Seat) -> Ancestor? {
+  @ancestors[Int(partner)].first_where(ancestor => ancestor.seat == seat)
+}
+
+fn Walk.is_at_cursor(self, meeting: Meeting) -> Bool {
+  meeting.depth == @depth and meeting.strand.seat == @cursor
+}
+
+// A site may be shared with both of the other villager's sets. This prefers the meeting that the
+// visitor is pointing at, and then the one that they reach first.
+fn Walk.meeting_at(self, partner: Partner, side: Side, site: Site) -> Meeting? {
+  meetings = @stretches.filter_map(stretch => {
+    own_side = if partner is :first { stretch.first } else { stretch.second }
+    if own_side == side and stretch.start <= site < stretch.end { stretch.meeting } else { none }
+  })
+
+  meetings.min_by(meeting => (not @is_at_cursor(meeting), meeting.depth))
+}
+
+fn Walk.ink(self, partner: Partner, meeting: Meeting?) -> Ink {
+  found = meeting else return :unshared(partner)
+  if found.depth <= @depth { :met } else { :shared(partner) }
+}
+
+fn Walk.label(self, meeting: Meeting?) -> Text {
+  found = meeting else return ""
+  if found.depth > @depth { return "{birth_year(found.depth)}" }
+  @history.person(found.depth, found.strand.seat).name
+}
+
+fn Walk.strip(self, partner: Partner, side: Side) -> Strip {
+  meetings: [Meeting?; site_count] = arrays.filled_by(site => @meeting_at(partner, side, site))
+  bands = pieces.cut(meetings).map(piece => Band {
+    start: piece.start,
+    end: piece.end,
+    ink: @ink(partner, piece.source),
+    label: @label(piece.source),
+    is_selected: piece.source is some(meeting) and @is_at_cursor(meeting),
+  })
+
+  Strip { title: "{@name(partner).pad_end(6)} {side.name}", bands }
+}
+
+fn Walk.cards(self) -> [scene.Card; village.population] {
+  var cards = scene.blank_cards(@history, @depth, is_picking: @depth == 0)
+  for partner in Partner.all {
+    for ancestor in @ancestors[Int(partner)] {
+      edit card = cards[ancestor.seat]
+      if not ancestor.left_no_trace() {
+        card.standing = :colored
+      } else if card.standing is not :colored {
+        card.standing = :gray
+      }
+    }
+
+    for side in Side.all {
+      own = Strand { seat: @villagers[Int(partner)], side }
+      for site in 0..site_count {
+        carrier = @history.origin(0, own, site, @depth)
+        cards[carrier.seat].paint.put(
+          carrier.side,
+          site,
+          @ink(partner, @meeting_at(partner, side, site)),
+        )
+      }
+    }
+  }
+
+  for stretch in @stretches {
+    if stretch.meeting.depth == @depth { cards[stretch.meeting.strand.seat].is_starred = true }
+  }
+
+  cards
+}
+
+fn Walk.invitation(self) -> [Text; 2] {
+  [
+    "{@both_names()} share {@stretches.size.with_noun("stretch", "stretches")} of chromosome.",
+    "Pick someone else with the arrow keys, or press Space to step back.",
+  ]
+}
+
+fn Walk.summary(self) -> [Text; 2] {
+  common = @ancestors[0].count(ancestor => @ancestor(:second, ancestor.seat) is not none)
+  here = @stretches.count(stretch => stretch.meeting.depth == @depth)
+  passed = @stretches.count(stretch => stretch.meeting.depth < @depth)
+  [
+    "{words.generations(@depth)} back, {@both_names()} have {common.with_noun("ancestor", "ancestors")} in common.",
+    "Shared stretches: {here} meeting here ★, {passed} already met, {@stretches.size - here - passed} still to meet.",
+  ]
+}
+
+fn Walk.detail(self) -> [Text; 2] {
+  introduction = words.introduction(@history, @depth, @cursor)
+  if @depth == 0 { return [introduction, ""] }
+
+  person = @history.person(@depth, @cursor)
+  descendants = Partner.all.filter(partner => @ancestor(partner, @cursor) is not none)
+  if descendants.is_empty() {
+    return [introduction, "Neither villager is descended from {words.them(person.sex)}."]
+  }
+
+  whose = if descendants.size == 2 {
+    "both {@both_names()}"
+  } else {
+    "{@name(descendants[0])} alone"
+  }
+
+  [
+    "{person.name}, born in {birth_year(@depth)}, is {words.forebear(person.sex, @depth)} to {whose}.",
+    @bequest(person.sex),
+  ]
+}
+
+// What the ancestor at the cursor passed down to the two.
+fn Walk.bequest(self, sex: village.Sex) -> Text {
+  them = words.them(sex)
+  meeting = @stretches.count(stretch => @is_at_cursor(stretch.meeting))
+  if meeting > 0 {
+    return "{meeting.with_noun("shared stretch meets", "shared stretches meet")} in {them}."
+  }
+
+  heirs = Partner.all.filter(partner => {
+    @ancestor(partner, @cursor) is some(ancestor) and not ancestor.left_no_trace()
+  })
+
+  match heirs.size {
+    0 => "Neither of them carries anything of {words.theirs(sex)}."
+    1 => "Only {@name(heirs[0])} carries anything of {words.theirs(sex)}."
+    else => "Both carry something of {words.theirs(sex)}, but no stretch meets in this ancestor."
+  }
+}
