@@ -2,49 +2,89 @@
 import ./ancestry_scene
 import ./flight { Flight }
 import ./invent
+import ./kinship
+import ./kinship_scene
 import ./scene { Scene }
 import ./village { Depth, Seat, Village, founding_depth, population }
 
 // A generation is laid out in rows of this many people.
 pub const seats_per_row = 6
 
-pub type Direction = left | right | up | down
+pub table Direction | seats: Int {
+  left              | -1
+  right             | 1
+  up                | -seats_per_row
+  down              | seats_per_row
+}
+
+pub table Story | title: Str {
+  ancestors     | "One villager"
+  relatives     | "Two villagers"
+}
 
 pub type App {
   pub readonly seed: Int,
   pub readonly history: Frozen<Village>,
+  pub readonly story: Story = :ancestors,
   // The generation on show, and the person in it whom the visitor is pointing at.
   pub readonly depth: Depth = 0,
   pub readonly cursor: Seat = 0,
   // Whose pieces are followed. Until the first step, that's whoever is at the cursor.
   pub readonly picked: Seat = 0,
+  // In the story of two villagers, the one who was picked first.
+  pub readonly companion: Seat? = none,
   // The step that's being animated. Everything else already describes where it ends.
   pub readonly flight: Flight? = none,
 }
+  // Nobody is compared with themselves.
+  claim @companion != @picked
 
 pub fn App.new(seed: Int) -> App { App { seed, history: Frozen.of(invent.village(seed)) } }
 
 pub fn App.is_picking(self) -> Bool { @depth == 0 }
 
+pub fn App.needs_companion(self) -> Bool { @story is :relatives and @companion is none }
+
 pub fn App.scene(self) -> Scene {
-  ancestry_scene.build(@history.value, @picked, @depth, @cursor)
+  history = @history.value
+  match (@story, @companion) {
+    (:ancestors, _) => ancestry_scene.build(history, @picked, @depth, @cursor)
+    (:relatives, none) => kinship_scene.first_pick(history, @picked)
+    (:relatives, some(first)) => kinship_scene.build(history, first, @picked, @depth, @cursor)
+  }
 }
 
-// The cursor wraps around at the edges.
-pub fn App.move_cursor(edit self, direction: Direction) {
-  step = match direction {
-    :left => -1
-    :right => 1
-    :up => -seats_per_row
-    :down => seats_per_row
-  }
+pub fn App.begin(edit self, story: Story) {
+  @story = story
+  @pick_again()
+}
 
-  @cursor = (@cursor + step).floor_mod(population)
-  if @is_picking() { (@picked, @flight) = (@cursor, none) }
+pub fn App.pick_again(edit self) {
+  @companion = none
+  @go_to(0)
+}
+
+// The cursor wraps around at the edges, and passes over someone who's already picked.
+pub fn App.move_cursor(edit self, direction: Direction) {
+  @cursor = next_seat(@cursor, direction)
+  if not @is_picking() { return }
+  if @companion == @cursor { @cursor = next_seat(@cursor, direction) }
+  (@picked, @flight) = (@cursor, none)
+}
+
+fn next_seat(seat: Seat, direction: Direction) -> Seat {
+  (seat + direction.seats).floor_mod(population)
+}
+
+// Does whatever comes next in the story, so that one key is enough to see all of it.
+pub fn App.go_on(edit self) {
+  if not @needs_companion() { return @step_back() }
+  second = next_seat(@picked, :down)
+  (@companion, @picked, @cursor) = (@picked, second, second)
 }
 
 pub fn App.step_back(edit self) {
-  if @depth == founding_depth { return }
+  if @depth == founding_depth or @needs_companion() { return }
   departure = Flight.new(@history.value, @depth, @scene(), :to_parents)
   @go_to(@depth + 1)
   @flight = departure
@@ -56,7 +96,18 @@ pub fn App.step_forward(edit self) {
   @flight = Flight.new(@history.value, @depth, @scene(), :to_children)
 }
 
-pub fn App.pick_again(edit self) { @go_to(0) }
+// Visits each ancestor in whom a shared stretch meets, from the latest to the earliest and around
+// again.
+pub fn App.go_to_next_meeting(edit self) {
+  first = @companion else return
+  places = kinship.shared_stretches(@history.value, first, @picked)
+    .map(stretch => (stretch.meeting.depth, stretch.meeting.strand.seat))
+    .sorted()
+  (depth, seat) =
+    places.first_where(place => place > (@depth, @cursor)) else places.first() else return
+  if depth == @depth + 1 { @step_back() } else { @go_to(depth) }
+  @cursor = seat
+}
 
 pub fn App.animate(edit self) {
   edit current = @flight else return

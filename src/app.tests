@@ -30,3 +30,38 @@ test "looking around among the ancestors doesn't change who was picked" {
   if each(true, false) { app.pick_again() } else { app.step_forward() }
   expect app.is_picking() and app.picked == 6 and app.cursor == 6
 }
+
+fn with_two_picked(seed: Int) -> App {
+  var app = App.new(seed)
+  app.begin(:relatives)
+  app.go_on()
+  app
+}
+
+test "two different villagers have to be picked before a step" {
+  var app = App.new(1)
+  app.begin(:relatives)
+  app.step_back()
+  expect app.depth == 0
+  app.go_on()
+  expect app.companion == 0 and app.picked == 6
+  app.move_cursor(:up)
+  expect app.picked == 30
+  app.go_on()
+  expect app.depth == 1
+}
+
+test "the tour of meetings visits each once, and starts over" (seed: u8) {
+  var app = with_two_picked(Int(seed)), visited = List<(Depth, Seat)>()
+  places = Set.of(kinship.shared_stretches(app.history.value, 0, 6)
+    .map(stretch => { (stretch.meeting.depth, stretch.meeting.strand.seat) }))
+
+  for _ in 0..places.size {
+    app.go_to_next_meeting()
+    visited.push((app.depth, app.cursor))
+  }
+
+  expect Set.of(visited) == places and visited.is_sorted()
+  app.go_to_next_meeting()
+  expect (app.depth, app.cursor) == (visited.first() else (0, 6))
+}

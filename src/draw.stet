@@ -59,6 +59,14 @@ fn card_title(edit frame: Frame, layout: Layout, seat: Seat, card: Card, style: 
   (column, row) = layout.card_corner(seat)
   badge = if card.lines > 1 { " ×{card.lines}" } else { "" }
   frame.put(column, row, "{card.name}{badge}".pad_end(layout.card_width()), style)
+  if card.is_starred {
+    frame.put(
+      column + card.name.size + 1,
+      row,
+      "★",
+      if style.reverse { style } else { palette.accent },
+    )
+  }
 }
 
 fn gray_card(edit frame: Frame, layout: Layout, seat: Seat) {
@@ -98,7 +106,15 @@ fn paint_flight(edit picture: Pixels, layout: Layout, flight: Flight) {
 // Several sites share a column, which is colored if any of them is. So no piece is too small to
 // see.
 fn paint_site(edit picture: Pixels, layout: Layout, corner: (Int, Int), site: Site, ink: Ink) {
+  color = palette.color(ink, site)
   for y in 0..layout.strand_height() {
-    picture.put(corner.0 + layout.card_column(site), corner.1 + y, palette.color(ink, site))
+    picture.put(corner.0 + layout.card_column(site), corner.1 + y, color, layer(ink))
   }
+}
+
+// Where inks compete for a pixel, the rarer one shows.
+table layer(ink: Ink) -> Int {
+  :rainbow(_) or :unshared(_) => 0
+  :shared(_)                  => 1
+  :met                        => 2
 }

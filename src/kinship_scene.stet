@@ -1,6 +1,7 @@
 // The scenes of a walk back with two villagers, whose shared stretches meet along the way.
 import arrays
 import ./ancestry { Ancestor }
+import ./ancestry_scene
 import ./genome { Side, Site, site_count }
 import ./kinship { Meeting, Stretch }
 import ./pieces
@@ -18,6 +19,17 @@ type Walk {
   ancestors: [List<Ancestor>; 2],
 }
 
+// The scene before the first of the two has been picked.
+pub fn first_pick(history: Village, cursor: Seat) -> Scene {
+  Scene {
+    ..ancestry_scene.build(history, cursor, 0, cursor),
+    summary: [
+      "What do two people from {history.name} share, and from whom did they get it?",
+      "Pick the first with the arrow keys, then press Space.",
+    ],
+  }
+}
+
 pub fn build(history: Village, first: Seat, second: Seat, depth: Depth, cursor: Seat) -> Scene {
   walk = Walk {
     history,
@@ -33,9 +45,9 @@ pub fn build(history: Village, first: Seat, second: Seat, depth: Depth, cursor: 
 
   Scene {
     caption: if depth == 0 {
-      "Bright stretches are shared, and show the year in which they meet"
+      "Two sets of chromosomes each. The bright stretches are shared."
     } else {
-      "A shared stretch turns gold where it meets, and takes that ancestor's name"
+      "A shared stretch turns gold once it has met in one ancestor."
     },
     strips: Partner.all.flat_map(partner => Side.all.map(side => walk.strip(partner, side))),
     summary: if depth == 0 { walk.invitation() } else { walk.summary() },
@@ -88,7 +100,7 @@ fn Walk.strip(self, partner: Partner, side: Side) -> Strip {
     is_selected: piece.source is some(meeting) and @is_at_cursor(meeting),
   })
 
-  Strip { title: "{@name(partner).pad_end(6)} {side.name}", bands }
+  Strip { title: if side is :mother { @name(partner) } else { "" }, bands }
 }
 
 fn Walk.cards(self) -> [scene.Card; village.population] {

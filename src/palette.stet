@@ -29,10 +29,12 @@ pub fn empty(site: Site) -> Color {
 
 pub fn color(ink: Ink, site: Site) -> Color { to_color(ink_rgb(ink, site)) }
 
-// A band's text is cut out of its color by reverse video, which works with no colors too.
+// A band's text is cut out of its color by reverse video, which works with no colors too. An
+// unshared band is then left blank.
 pub fn band(ink: Ink?, site: Site, is_faded: Bool) -> Style {
   bright = ink_rgb(ink else return no_trace, site)
   shade = if is_faded { mix(bright, page_rgb, 1, 3) } else { bright }
+  if ink is some(:unshared(_)) { return Style { color: page, background: to_color(shade) } }
   Style { color: to_color(shade), background: page, reverse: true }
 }
 

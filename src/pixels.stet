@@ -2,8 +2,10 @@
 import extra/tui { Color, Frame, Style }
 import ./palette
 
+type Pixel { color: Color, layer: Int }
+
 // `backdrop` shows wherever a half has no pixel.
-type Cell { top: Color? = none, bottom: Color? = none, backdrop: Color = palette.page }
+type Cell { top: Pixel? = none, bottom: Pixel? = none, backdrop: Color = palette.page }
 
 pub type Pixels { cells: Map<(Int, Int), Cell> }
 
@@ -13,16 +15,18 @@ pub fn Pixels.shade(edit self, column: Int, row: Int, backdrop: Color) {
   @cells.get_or_insert((column, row), Cell {}).backdrop = backdrop
 }
 
-// `y` counts half rows.
-pub fn Pixels.put(edit self, column: Int, y: Int, color: Color) {
+// `y` counts half rows. A pixel never covers one of a higher layer.
+pub fn Pixels.put(edit self, column: Int, y: Int, color: Color, layer: Int) {
   edit cell = @cells.get_or_insert((column, y.floor_div(2)), Cell {})
-  if y.floor_mod(2) == 0 { cell.top = color } else { cell.bottom = color }
+  edit half = if y.floor_mod(2) == 0 { cell.top } else { cell.bottom }
+  if half is some(earlier) and earlier.layer > layer { return }
+  half = Pixel { color, layer }
 }
 
 // A pixel is a glyph wherever it can be, so that it still shows on a terminal with no colors.
 pub fn Pixels.draw(self, edit frame: Frame) {
   for (column, row), cell in @cells {
-    (glyph, color, background) = match (cell.top, cell.bottom) {
+    (glyph, color, background) = match (cell.top?.color, cell.bottom?.color) {
       (some(top), some(bottom)) => ("▀", top, bottom)
       (some(top), none) => ("▀", top, cell.backdrop)
       (none, some(bottom)) => ("▄", bottom, cell.backdrop)

@@ -1,7 +1,7 @@
 // What the screen shows, and what each key does.
 import extra/term_ui as ui
 import extra/tui { Frame }
-import ./app { App }
+import ./app { App, Story }
 import ./draw
 import ./flight
 import ./layout { Layout, min_columns, min_rows }
@@ -22,8 +22,13 @@ fn handle_keys(edit app: App) {
   if ui.is_pressed(:right) { app.move_cursor(:right) }
   if ui.is_pressed(:up) { app.move_cursor(:up) }
   if ui.is_pressed(:down) { app.move_cursor(:down) }
-  if ui.is_pressed(:char(' ')) or ui.is_pressed(:enter) or is_typed('b') { app.step_back() }
+  if ui.is_pressed(:char(' ')) or ui.is_pressed(:enter) { app.go_on() }
+  if is_typed('b') { app.step_back() }
   if is_typed('f') { app.step_forward() }
+  if is_typed('m') { app.go_to_next_meeting() }
+  if ui.is_pressed(:char('1')) { app.begin(:ancestors) }
+  if ui.is_pressed(:char('2')) { app.begin(:relatives) }
+  if ui.is_pressed(:tab) { app.begin(Story.all[(Int(app.story) + 1) % Story.all.size]) }
   if ui.is_pressed(:escape) { app.pick_again() }
   if is_typed('q') { ui.quit() }
 }
@@ -42,17 +47,40 @@ fn draw_screen(edit frame: Frame, app: App) {
   }
 
   frame.put(layout.left, layout.title_row, "Ancestors Who Left No Trace", palette.accent)
+  draw_stories(edit frame, layout, app.story)
   draw.timeline(edit frame, layout, app.depth)
   draw.scene(edit frame, layout, app.scene(), app.cursor, app.flight)
   draw_keys(edit frame, layout, keys(app))
 }
 
+fn draw_stories(edit frame: Frame, layout: Layout, current: Story) {
+  var column = layout.left + layout.width
+  for index, story in reverse Story.all {
+    tab = " {index + 1} {story.title} "
+    column -= tab.size
+    frame.put(
+      column,
+      layout.title_row,
+      tab,
+      if story == current { palette.selected } else { palette.muted },
+    )
+  }
+}
+
+// The keys that are most useful now.
 fn keys(app: App) -> List<(Str, Str)> {
-  if app.is_picking() {
-    return [("←↑↓→", "pick"), ("Space", "step back"), ("q", "quit")]
+  var hints: List<(Str, Str)> = if app.needs_companion() {
+    [("←↑↓→", "choose"), ("Space", "pick")]
+  } else if app.is_picking() {
+    [("←↑↓→", "choose"), ("Space", "step back")]
+  } else {
+    [("←↑↓→", "look"), ("b", "back"), ("f", "forward")]
   }
 
-  [("←↑↓→", "look"), ("b", "back"), ("f", "forward"), ("Esc", "pick again"), ("q", "quit")]
+  if app.companion is not none { hints.push(("m", "meeting")) }
+  if app.companion is not none or not app.is_picking() { hints.push(("Esc", "pick again")) }
+  hints.push(("q", "quit"))
+  hints
 }
 
 fn draw_keys(edit frame: Frame, layout: Layout, hints: [(Str, Str)]) {

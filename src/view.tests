@@ -92,3 +92,13 @@ test "pieces fly for under a second, and only then does anyone go gray" {
   expect visit.render().text().contains("  no trace")
   expect visit.session.next_timeout() is none
 }
+
+test "two villagers are compared, and m shows where a stretch meets" {
+  var visit = Visit.new()
+  expect visit.press(each("2", "\t")).text().contains("Pick the first")
+  expect visit.press(" ").text().contains("Agnes and Rosa share ")
+  frame = visit.press("m")
+  name = visit.app.history.person(visit.app.depth, visit.app.cursor).name
+  expect ui.highlighted_text(frame).contains("{name} ★")
+  expect visit.press("\x1b").text().contains("Pick the first")
+}
