@@ -1,0 +1,57 @@
+// Follows one founder's pieces forward to a later generation.
+import arrays
+import ./genome { Side, Site, site_count }
+import ./village { Depth, Seat, Strand, Village, founding_depth, population, true_origin }
+
+// For each site of a strand, the founder's set that it's a copy of, or none if it isn't theirs.
+pub fn inherited(
+  history: Village,
+  founder: Seat,
+  depth: Depth,
+  strand: Strand,
+) -> [Side?; site_count] {
+  // Stepping forward tells the same story as stepping back.
+  claim every site: Site, side: Side {
+    (result[site] == side)
+      == (true_origin(history, depth, strand, site, founding_depth)
+        == Strand { seat: founder, side })
+  }
+
+  arrays.filled_by(site => {
+    origin = history.origin(depth, strand, site, founding_depth)
+    if origin.seat == founder { origin.side } else { none }
+  })
+}
+
+// Whether anyone in this generation has a copy of one site of a founder's strand.
+pub fn survives(history: Village, original: Strand, site: Site, depth: Depth) -> Bool {
+  claim result == is_carried(history, original, site, depth)
+
+  for seat in 0..population {
+    invariant every earlier in 0..seat { not carries(history, original, site, depth, earlier) }
+
+    if history.origin(depth, Strand { seat, side: :mother }, site, founding_depth) == original
+        or history.origin(depth, Strand { seat, side: :father }, site, founding_depth) == original {
+      return true
+    }
+  }
+
+  false
+}
+
+spec fn carries(history: Village, original: Strand, site: Site, depth: Depth, seat: Seat) -> Bool {
+  true_origin(history, depth, Strand { seat, side: :mother }, site, founding_depth) == original
+    or true_origin(history, depth, Strand { seat, side: :father }, site, founding_depth) == original
+}
+
+spec fn is_carried(history: Village, original: Strand, site: Site, depth: Depth) -> Bool {
+  any seat in 0..population { carries(history, original, site, depth, seat) }
+}
+
+// What has vanished from one generation is missing from the next too.
+pub proof fn vanished_never_returns(history: Village, original: Strand, site: Site, depth: Depth) {
+  require depth > 0
+  claim if not survives(history, original, site, depth) {
+    not survives(history, original, site, depth - 1)
+  }
+}
