@@ -4,6 +4,7 @@ import ./flight { Flight }
 import ./invent
 import ./kinship
 import ./kinship_scene
+import ./legacy_scene
 import ./scene { Scene }
 import ./village { Depth, Seat, Village, founding_depth, population }
 
@@ -17,9 +18,10 @@ pub table Direction | seats: Int {
   down              | seats_per_row
 }
 
-pub table Story | title: Str {
-  ancestors     | "One villager"
-  relatives     | "Two villagers"
+pub table Story | title: Str      | first_depth: Depth {
+  ancestors     | "One villager"  | 0
+  relatives     | "Two villagers" | 0
+  legacy        | "A founder"     | founding_depth
 }
 
 pub type App {
@@ -41,7 +43,7 @@ pub type App {
 
 pub fn App.new(seed: Int) -> App { App { seed, history: Frozen.of(invent.village(seed)) } }
 
-pub fn App.is_picking(self) -> Bool { @depth == 0 }
+pub fn App.is_picking(self) -> Bool { @depth == @story.first_depth }
 
 pub fn App.needs_companion(self) -> Bool { @story is :relatives and @companion is none }
 
@@ -51,6 +53,7 @@ pub fn App.scene(self) -> Scene {
     (:ancestors, _) => ancestry_scene.build(history, @picked, @depth, @cursor)
     (:relatives, none) => kinship_scene.first_pick(history, @picked)
     (:relatives, some(first)) => kinship_scene.build(history, first, @picked, @depth, @cursor)
+    (:legacy, _) => legacy_scene.build(history, @picked, @depth, @cursor)
   }
 }
 
@@ -61,7 +64,7 @@ pub fn App.begin(edit self, story: Story) {
 
 pub fn App.pick_again(edit self) {
   @companion = none
-  @go_to(0)
+  @go_to(@story.first_depth)
 }
 
 // The cursor wraps around at the edges, and passes over someone who's already picked.
@@ -78,6 +81,7 @@ fn next_seat(seat: Seat, direction: Direction) -> Seat {
 
 // Does whatever comes next in the story, so that one key is enough to see all of it.
 pub fn App.go_on(edit self) {
+  if @story is :legacy { return @step_forward() }
   if not @needs_companion() { return @step_back() }
   second = next_seat(@picked, :down)
   (@companion, @picked, @cursor) = (@picked, second, second)

@@ -22,7 +22,7 @@ pub fn Paint.at(self, side: Side, site: Site) -> Ink? { @sets[Int(side)][site] }
 
 pub fn Paint.put(edit self, side: Side, site: Site, ink: Ink) { @sets[Int(side)][site] = ink }
 
-fn Paint.site_count(self) -> Int { @sets.sum(set => set.count(ink => ink is not none)) }
+pub fn Paint.inked_sites(self) -> Size { @sets.sum(set => set.count(ink => ink is not none)) }
 
 // A candidate is waiting to be picked, and an outsider has no part in the story. Someone who's gray
 // is family, but holds none of its pieces.
@@ -44,6 +44,7 @@ pub fn blank_cards(history: Village, depth: Depth, is_picking: Bool) -> [Card; p
 
 // The sites from `start` up to `end`. A band is selected if it has to do with the person at the
 // cursor.
+// One with no ink has vanished.
 pub data Band { start: Site, end: Size, ink: Ink?, label: Text = "", is_selected: Bool = false }
 
 // One of a picked person's two sets of chromosomes.
@@ -60,6 +61,6 @@ pub data Scene {
 
 // The person who's most worth a look when a generation first appears.
 pub fn Scene.most_notable(self) -> Seat {
-  seat = @cards.find_max_by(card => (card.is_starred, card.paint.site_count()))
+  seat = @cards.find_max_by(card => (card.is_starred, card.paint.inked_sites(), card.lines))
   seat else panic("a generation has people")
 }

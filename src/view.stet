@@ -28,6 +28,7 @@ fn handle_keys(edit app: App) {
   if is_typed('m') { app.go_to_next_meeting() }
   if ui.is_pressed(:char('1')) { app.begin(:ancestors) }
   if ui.is_pressed(:char('2')) { app.begin(:relatives) }
+  if ui.is_pressed(:char('3')) { app.begin(:legacy) }
   if ui.is_pressed(:tab) { app.begin(Story.all[(Int(app.story) + 1) % Story.all.size]) }
   if ui.is_pressed(:escape) { app.pick_again() }
   if is_typed('q') { ui.quit() }
@@ -72,7 +73,7 @@ fn keys(app: App) -> List<(Str, Str)> {
   var hints: List<(Str, Str)> = if app.needs_companion() {
     [("←↑↓→", "choose"), ("Space", "pick")]
   } else if app.is_picking() {
-    [("←↑↓→", "choose"), ("Space", "step back")]
+    [("←↑↓→", "choose"), ("Space", if app.story is :legacy { "step forward" } else { "step back" })]
   } else {
     [("←↑↓→", "look"), ("b", "back"), ("f", "forward")]
   }

@@ -102,3 +102,11 @@ test "two villagers are compared, and m shows where a stretch meets" {
   expect ui.highlighted_text(frame).contains("{name} ★")
   expect visit.press("\x1b").text().contains("Pick the first")
 }
+
+test "Space walks forward from a founder as far as today" {
+  var visit = Visit.new()
+  expect visit.press(each("3", "\t\t")).text().contains("founded Otterford")
+  expect visit.press(" ").text().contains("1 generation on")
+  expect visit.press(" ".repeat(20)).text().contains("12 generations on")
+  expect visit.press("\x1b").text().contains("[1700]")
+}

@@ -2,7 +2,7 @@
 import ./genome { site_count }
 import ./village { Depth, Seat, Sex, Village, birth_year, founding_depth }
 
-pub table child(sex: Sex) -> Str {
+table child(sex: Sex) -> Str {
   :female => "daughter"
   :male   => "son"
 }
@@ -47,6 +47,8 @@ fn removed(relation: Str, steps: Int) -> Text {
 }
 
 pub fn forebear(sex: Sex, steps: Int) -> Text { removed(parent(sex), steps) }
+
+pub fn offspring(sex: Sex, steps: Int) -> Text { removed(child(sex), steps) }
 
 pub fn generations(count: Int) -> Text { count.with_noun("generation", "generations") }
 
