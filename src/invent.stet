@@ -14,13 +14,17 @@ pub fn village(seed: Int) -> Village {
   var rng = random.new(seed)
   name = names.place_name(edit rng)
 
-  // A name is used again only after a gap, and never one of today's. So no villager is shown among
-  // ancestors who have their name, and no child is named like a parent.
-  var people = [generation([], edit rng)].list()
-  for depth in 0..founding_depth {
-    taken = people[0].list() + people[depth].list()
+  // A name is used again only after a gap, and never a founder's or one of today's. So whoever is
+  // picked has no namesake in their story, and no child is named like a parent.
+  today = generation([], edit rng)
+  founders = generation(today, edit rng)
+  var people = [today].list()
+  for depth in 1..founding_depth {
+    taken = today.list() + founders.list() + people[depth - 1].list()
     people.push(generation(taken, edit rng))
   }
+
+  people.push(founders)
 
   // This grows from the founders down, and is turned around at the end.
   var births = List<[Birth; population]>()

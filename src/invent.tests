@@ -38,10 +38,10 @@ test "names are short, and tell apart everyone in two generations in a row" (see
   }
 }
 
-test "nobody in the past has the name of one of today's villagers" (seed: Int) {
+test "nobody else has the name of a founder, or of one of today's villagers" (seed: Int) {
   place = village(seed)
-  today = Set.of(place.people[0].map(person => person.name))
-  for depth in 1..=founding_depth {
-    expect place.people[depth].all(person => not today.has(person.name))
+  everyone = place.people.flat_map(people => people.map(person => person.name))
+  for person in place.people[each(0, founding_depth)] {
+    expect everyone.count(name => name == person.name) == 1
   }
 }

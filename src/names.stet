@@ -7,14 +7,14 @@ const women = """
   Ada Aiko Alma Amara Anouk Asha Bea Bruna Cleo Dara Edda Elif Esme Eva Freya Greta Hana Ida Imani
   Ines Iris Juno Kaia Lena Lila Luz Mabel Maya Mei Mira Nadia Nell Nia Noor Olga Opal Petra Priya
   Rosa Ruth Sana Signe Tala Tess Una Vera Wren Yara Zara Zoe Agnes Carys Dalia Flora
-  Gwen Hilda Jade Keiko Orla Thea
+  Gwen Hilda Jade Keiko Orla Thea Beth Celia Dina Faye Gita Ivy Leila Marta Nora Pia Rhea Sofia
   """
 
 const men = """
   Abel Amir Anton Arlo Aziz Basil Bo Bruno Cato Dev Diego Eli Emil Enzo Ezra Felix Finn Gus Hiro
   Hugo Idris Ivo Jonas Jun Kofi Lars Leo Luca Malik Mateo Milo Nico Nils Odo Omar Otto Pavel Piet
   Ravi Rufus Sami Silas Tariq Theo Tomas Ugo Viggo Wim Yuri Zeke Alec Caleb Dario Gil Hamid Ian
-  Kenji Ned Oscar Remy
+  Kenji Ned Oscar Remy Axel Ben Colm Davit Elias Hal Igor Joel Karim Max Rolf Sven
   """
 
 const place_starts = "Alder Ash Bram Crow Elder Fern Hazel Lark Moss Otter Rush Thorn Willow Yarrow"
@@ -36,5 +36,5 @@ pub fn unused_name(sex: Sex, taken: [Person], edit rng: Rng) -> Text {
   }
 
   unused = names.words().filter(name => not taken.any(person => person.name == name))
-  rng.choice(unused) else panic("there are enough names for three generations")
+  rng.choice(unused) else panic("there are enough names for four generations")
 }

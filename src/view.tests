@@ -96,7 +96,8 @@ test "pieces fly for under a second, and only then does anyone go gray" {
 test "two villagers are compared, and m shows where a stretch meets" {
   var visit = Visit.new()
   expect visit.press(each("2", "\t")).text().contains("Pick the first")
-  expect visit.press(" ").text().contains("Agnes and Rosa share ")
+  today = visit.app.history.people[0]
+  expect visit.press(" ").text().contains("{today[0].name} and {today[6].name} share ")
   frame = visit.press("m")
   name = visit.app.history.person(visit.app.depth, visit.app.cursor).name
   expect ui.highlighted_text(frame).contains("{name} ★")
