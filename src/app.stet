@@ -37,6 +37,7 @@ pub type App {
   pub readonly companion: Seat? = none,
   // The step that's being animated. Everything else already describes where it ends.
   pub readonly flight: Flight? = none,
+  pub shows_help: Bool = false,
 }
   // Nobody is compared with themselves.
   claim @companion != @picked
@@ -59,6 +60,12 @@ pub fn App.scene(self) -> Scene {
 
 pub fn App.begin(edit self, story: Story) {
   @story = story
+  @pick_again()
+}
+
+// Starts the same story over in another village.
+pub fn App.move_to_village(edit self, seed: Int) {
+  (@seed, @history) = (seed, Frozen.of(invent.village(seed)))
   @pick_again()
 }
 

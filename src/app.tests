@@ -65,3 +65,23 @@ test "the tour of meetings visits each once, and starts over" (seed: u8) {
   app.go_to_next_meeting()
   expect (app.depth, app.cursor) == (visited.first() else (0, 6))
 }
+
+test "every sentence fits the narrowest window" (
+  seed: Int,
+  story: Story,
+  picked: Seat,
+  looks: Seat,
+) {
+  var app = App.new(seed)
+  app.begin(story)
+  for _ in 0..picked { app.move_cursor(:right) }
+  for _ in 0..=founding_depth + 1 {
+    shown = app.scene()
+    for line in [shown.caption].list() + shown.summary.list() + shown.detail.list() {
+      expect line.char_count() <= 78
+    }
+
+    app.go_on()
+    for _ in 0..looks { app.move_cursor(:right) }
+  }
+}

@@ -36,3 +36,15 @@ test "it says so if there's no terminal" {
   Terminal.attached = false
   expect main() == 1 and Log.lines.any(line => line.contains("can't use the terminal"))
 }
+
+test "--village chooses the village" {
+  run_as_written()
+  Env.arguments = ["--village", "1"]
+  Stdin.after(1s, "q")
+  expect main() == 0 and Stdout.out.contains("Otterford")
+}
+
+test "a village has to be a number" {
+  Env.arguments = ["--village", "Otterford"]
+  expect main() == 2
+}

@@ -4,6 +4,7 @@ import extra/tui { Frame }
 import ./app { App, Story }
 import ./draw
 import ./flight
+import ./help
 import ./layout { Layout, min_columns, min_rows }
 import ./palette
 
@@ -18,6 +19,9 @@ pub fn show(edit app: App) {
 }
 
 fn handle_keys(edit app: App) {
+  if is_typed('q') { ui.quit() }
+  if app.shows_help { return close_help_at_any_key(edit app) }
+
   if ui.is_pressed(:left) { app.move_cursor(:left) }
   if ui.is_pressed(:right) { app.move_cursor(:right) }
   if ui.is_pressed(:up) { app.move_cursor(:up) }
@@ -31,7 +35,18 @@ fn handle_keys(edit app: App) {
   if ui.is_pressed(:char('3')) { app.begin(:legacy) }
   if ui.is_pressed(:tab) { app.begin(Story.all[(Int(app.story) + 1) % Story.all.size]) }
   if ui.is_pressed(:escape) { app.pick_again() }
-  if is_typed('q') { ui.quit() }
+  if is_typed('n') { app.move_to_village(random_seed()) }
+  if ui.is_pressed(:char('?')) or is_typed('h') { app.shows_help = true }
+}
+
+// Keys such as q and Ctrl-C keep their meaning.
+fn close_help_at_any_key(edit app: App) {
+  ui.intercept_keys(event => {
+    :key(key, :plain) = event else return false
+    if key is :char('q') | :char('Q') { return false }
+    app.shows_help = false
+    true
+  })
 }
 
 // Caps Lock makes no difference.
@@ -48,6 +63,10 @@ fn draw_screen(edit frame: Frame, app: App) {
   }
 
   frame.put(layout.left, layout.title_row, "Ancestors Who Left No Trace", palette.accent)
+  if app.shows_help {
+    return help.draw(edit frame, layout, app.history.name, app.seed)
+  }
+
   draw_stories(edit frame, layout, app.story)
   draw.timeline(edit frame, layout, app.depth)
   draw.scene(edit frame, layout, app.scene(), app.cursor, app.flight)
@@ -79,7 +98,9 @@ fn keys(app: App) -> List<(Str, Str)> {
   }
 
   if app.companion is not none { hints.push(("m", "meeting")) }
-  if app.companion is not none or not app.is_picking() { hints.push(("Esc", "pick again")) }
+  is_underway = app.companion is not none or not app.is_picking()
+  hints.push(if is_underway { ("Esc", "pick again") } else { ("n", "new village") })
+  hints.push(("?", "help"))
   hints.push(("q", "quit"))
   hints
 }

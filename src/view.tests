@@ -1,4 +1,5 @@
 // A Session runs the view with no terminal.
+import ./invent
 import ./model
 import ./village
 
@@ -110,4 +111,60 @@ test "Space walks forward from a founder as far as today" {
   expect visit.press(" ").text().contains("1 generation on")
   expect visit.press(" ".repeat(20)).text().contains("12 generations on")
   expect visit.press("\x1b").text().contains("[1700]")
+}
+
+test "the help names the village, and the key that closes it does nothing else" {
+  var visit = Visit.new()
+  expect visit.press("?").text().contains("Otterford is village 1.")
+  expect visit.press(each(" ", "b", "z", "?", "\x1b")).text().contains("[2000]")
+}
+
+test "q quits from the help" {
+  var visit = Visit.new()
+  _ = visit.press("?q")
+  expect visit.session.has_quit()
+}
+
+test "n starts the same story over in a new village" {
+  var visit = Visit.new(0)
+  expect visit.press("3  n").text().contains("Whose pieces will last?")
+  expect visit.app.seed != 0 and visit.app.history.value == invent.village(visit.app.seed)
+}
+
+type KeyIndex = Int where 0 <= it < 16
+
+// One of `action_keys`, or a change of the window's size, or a pause of some frames.
+type Action = key(KeyIndex) | resize(u8, u8) | pause(u8)
+
+const action_keys = [
+  " ",
+  " ",
+  "\r",
+  "b",
+  "f",
+  "m",
+  "1",
+  "2",
+  "3",
+  "\t",
+  "\x1b",
+  "n",
+  "?",
+  "\x1b[A",
+  down,
+  right,
+]
+
+test "no keys or window sizes break the exhibit" (seed: Int, actions: List<Action>) {
+  var visit = Visit.new(seed)
+  for action in actions {
+    match action {
+      :key(index) => visit.session.send_keys(action_keys[index], uses_alt: false)
+      :resize(columns, rows) => visit.session.resize((Int(columns), Int(rows)))
+      :pause(frames) => visit.session.advance(flight.frame_time * Int(frames))
+    }
+
+    _ = visit.render()
+    expect not visit.session.has_quit()
+  }
 }
