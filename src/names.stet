@@ -4,17 +4,23 @@ import ./village { Person, Sex }
 
 // No name is longer than six letters, so that it fits on a card beside a count of lines.
 const women = """
-  Ada Aiko Alma Amara Anouk Asha Bea Bruna Cleo Dara Edda Elif Esme Eva Freya Greta Hana Ida Imani
-  Ines Iris Juno Kaia Lena Lila Luz Mabel Maya Mei Mira Nadia Nell Nia Noor Olga Opal Petra Priya
-  Rosa Ruth Sana Signe Tala Tess Una Vera Wren Yara Zara Zoe Agnes Carys Dalia Flora
-  Gwen Hilda Jade Keiko Orla Thea Beth Celia Dina Faye Gita Ivy Leila Marta Nora Pia Rhea Sofia
+  Abby Ada Adele Agnes Aiko Alba Alma Amara Anja Anouk Aria Asha Astrid Ayla Bea Bess Beth Bindi
+  Bruna Cara Carys Celia Chloe Cleo Cora Daisy Dalia Dara Deepa Dina Dora Ebba Edda Elif Elke Emi
+  Erin Esme Eva Faye Fern Fiona Flora Freya Gaia Gemma Gita Greta Gwen Hana Hazel Helga Hilda Ida
+  Imani Ines Inga Iris Isla Ivy Jade Jana Jill Josie Juno Kaia Keiko Kira Lara Leila Lena Lila
+  Lotte Lucy Luz Mabel Marta Maud Maya Mei Mina Mira Nadia Naomi Nell Nia Nina Noor Nora Olga Oona
+  Opal Orla Paula Petra Pia Priya Rhea Rita Romy Rosa Ruth Sadie Sana Signe Sofia Suki Tala Tess
+  Thea Tove Uma Una Vera Willa Wren Xena Yara Zara Zoe
   """
 
 const men = """
-  Abel Amir Anton Arlo Aziz Basil Bo Bruno Cato Dev Diego Eli Emil Enzo Ezra Felix Finn Gus Hiro
-  Hugo Idris Ivo Jonas Jun Kofi Lars Leo Luca Malik Mateo Milo Nico Nils Odo Omar Otto Pavel Piet
-  Ravi Rufus Sami Silas Tariq Theo Tomas Ugo Viggo Wim Yuri Zeke Alec Caleb Dario Gil Hamid Ian
-  Kenji Ned Oscar Remy Axel Ben Colm Davit Elias Hal Igor Joel Karim Max Rolf Sven
+  Abel Adam Alec Ali Amir Andre Anton Arlo Arun Asher Axel Aziz Basil Ben Bo Bram Bruno Caleb Carl
+  Cato Chen Colm Cyril Dan Dario Davit Dev Diego Dion Edgar Eli Elias Emeka Emil Enzo Erik Evan
+  Ezra Farid Felix Finn Fritz Gil Glen Goran Gus Hal Hamid Hans Henry Hiro Hugo Ian Idris Igor
+  Imran Isaac Ivo Jack Jai Joel Jonas Jorge Jun Kai Karim Kenji Kofi Kurt Kwame Lars Leo Levi Liam
+  Luca Malik Marco Mateo Max Milo Musa Nasir Ned Nico Nils Noel Odo Olaf Omar Oscar Otto Owen
+  Pablo Pavel Piet Quinn Rafi Ravi Remy Reza Rolf Rufus Said Sami Seth Silas Sven Tariq Taro Theo
+  Tomas Ugo Ulf Viggo Vik Walt Wim Yuri Yusuf Zeke
   """
 
 const place_starts = "Alder Ash Bram Crow Elder Fern Hazel Lark Moss Otter Rush Thorn Willow Yarrow"
