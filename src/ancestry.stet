@@ -1,5 +1,4 @@
 // Walks one of today's villagers back to an earlier generation.
-import arrays
 import ./genome { Side, Site, site_count }
 import ./pieces { Piece }
 import ./village { Depth, Seat, Strand, Village, population, true_lines, true_origin }
@@ -36,7 +35,7 @@ pub fn trace_back(history: Village, villager: Seat, depth: Depth) -> Trace {
 }
 
 fn trace_strand(history: Village, strand: Strand, depth: Depth) -> List<Piece<Strand>> {
-  pieces.cut(arrays.filled_by(site => history.origin(0, strand, site, depth)))
+  pieces.cut(List.filled_by(site_count, site => history.origin(0, strand, site, depth)))
 }
 
 // One person, however many `lines` lead to them. `sites` is how much of the villager they passed

@@ -1,9 +1,10 @@
 // Invents a village, from its founders down to today.
-import arrays
 import random { Rng }
 import ./genome
 import ./names
-import ./village { Birth, Inheritance, Person, Seat, Sex, Village, founding_depth, population }
+import ./village {
+  Birth, BySeat, Inheritance, Person, Seat, Sex, Village, founding_depth, population,
+}
 
 const max_children = 5
 
@@ -18,30 +19,26 @@ pub fn village(seed: Int) -> Village {
   // picked has no namesake in their story, and no child is named like a parent.
   today = generation([], edit rng)
   founders = generation(today, edit rng)
-  var people = [today].list()
+  var people: List<BySeat<Person>> = [today]
   for depth in 1..founding_depth {
-    taken = today.list() + founders.list() + people[depth - 1].list()
+    taken = copy today + copy founders + people[depth - 1]
     people.push(generation(taken, edit rng))
   }
 
   people.push(founders)
 
   // This grows from the founders down, and is turned around at the end.
-  var births = List<[Birth; population]>()
+  var births = List<BySeat<Birth>>()
   for depth in reverse 0..founding_depth {
     couples = marry(people[depth + 1], births.last(), edit rng)
     births.push(have_children(couples, edit rng))
   }
 
-  Village {
-    name,
-    people: arrays.filled_by(depth => people[depth]),
-    births: arrays.filled_by(depth => births[founding_depth - 1 - depth]),
-  }
+  Village { name, people, births: births.reversed() }
 }
 
 // Half are women. Nobody shares a name with another of them, or with anyone in `taken`.
-fn generation(taken: [Person], edit rng: Rng) -> [Person; population] {
+fn generation(taken: [Person], edit rng: Rng) -> BySeat<Person> {
   var sexes = List.filled_by(population, seat => if seat % 2 == 0 { Sex.female } else { Sex.male })
   rng.shuffle(edit sexes)
 
@@ -50,16 +47,12 @@ fn generation(taken: [Person], edit rng: Rng) -> [Person; population] {
     named.push(Person { name: names.unused_name(sex, named, edit rng), sex })
   }
 
-  arrays.filled_by(seat => named[taken.size + seat])
+  named.split_off(taken.size)
 }
 
 // Pairs everyone off, and draws again if a sister and a brother were paired. Families are small, so
 // that takes only a few draws. `births` is none for the founders, who aren't related.
-fn marry(
-  people: [Person; population],
-  births: [Birth; population]?,
-  edit rng: Rng,
-) -> List<Couple> {
+fn marry(people: BySeat<Person>, births: BySeat<Birth>?, edit rng: Rng) -> List<Couple> {
   var women = List<Seat>(), men = List<Seat>()
   for seat in 0..population {
     if people[seat].sex is :female { women.push(seat) } else { men.push(seat) }
@@ -78,10 +71,10 @@ fn marry(
 }
 
 // Some couples have several children and some have none. Brothers and sisters get seats in a row.
-fn have_children(couples: [Couple], edit rng: Rng) -> [Birth; population] {
+fn have_children(couples: [Couple], edit rng: Rng) -> BySeat<Birth> {
   tickets = List.filled_by(couples.size * max_children, ticket => ticket / max_children)
   drawn = rng.sample(tickets, population).sorted()
-  arrays.filled_by(seat => {
+  List.filled_by(population, seat => {
     couple = couples[drawn[seat]]
     Birth {
       mother: Inheritance { parent: couple.wife, shuffle: genome.shuffle(edit rng) },

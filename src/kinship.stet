@@ -1,5 +1,4 @@
 // Finds the stretches that two of today's villagers share, and the ancestors in whom they meet.
-import arrays
 import ./genome { Side, Site, site_count }
 import ./pieces { Piece }
 import ./village { Depth, Seat, Strand, Village, founding_depth, true_origin }
@@ -48,7 +47,7 @@ pub fn shared_stretches(history: Village, first: Seat, second: Seat) -> List<Str
     for second_side in Side.all {
       (a, b) =
         (Strand { seat: first, side: first_side }, Strand { seat: second, side: second_side })
-      meetings: [Meeting?; site_count] = arrays.filled_by(site => meeting(history, a, b, site))
+      meetings = List.filled_by(site_count, site => meeting(history, a, b, site))
       for piece in pieces.cut(meetings) {
         shared = piece.source else continue
         found.push(Stretch {

@@ -1,12 +1,11 @@
 // The scenes of a walk back with two villagers, whose shared stretches meet along the way.
-import arrays
 import ./ancestry { Ancestor }
 import ./ancestry_scene
 import ./genome { Side, Site, site_count }
 import ./kinship { Meeting, Stretch }
 import ./pieces
-import ./scene { Band, Ink, Partner, Scene, Strip }
-import ./village { Depth, Seat, Strand, Village, birth_year }
+import ./scene { Band, Card, Ink, Partner, Scene, Strip }
+import ./village { BySeat, Depth, Seat, Strand, Village, birth_year }
 import ./words
 
 // What all the parts of one scene are made from.
@@ -91,7 +90,7 @@ fn Walk.label(self, meeting: Meeting?) -> Text {
 }
 
 fn Walk.strip(self, partner: Partner, side: Side) -> Strip {
-  meetings: [Meeting?; site_count] = arrays.filled_by(site => @meeting_at(partner, side, site))
+  meetings = List.filled_by(site_count, site => @meeting_at(partner, side, site))
   bands = pieces.cut(meetings).map(piece => Band {
     start: piece.start,
     end: piece.end,
@@ -103,7 +102,7 @@ fn Walk.strip(self, partner: Partner, side: Side) -> Strip {
   Strip { title: if side is :mother { @name(partner) } else { "" }, bands }
 }
 
-fn Walk.cards(self) -> [scene.Card; village.population] {
+fn Walk.cards(self) -> BySeat<Card> {
   var cards = scene.blank_cards(@history, @depth, is_picking: @depth == 0)
   for partner in Partner.all {
     for ancestor in @ancestors[Int(partner)] {

@@ -1,15 +1,11 @@
 // Follows one founder's pieces forward to a later generation.
-import arrays
 import ./genome { Side, Site, site_count }
 import ./village { Depth, Seat, Strand, Village, founding_depth, population, true_origin }
 
 // For each site of a strand, the founder's set that it's a copy of, or none if it isn't theirs.
-pub fn inherited(
-  history: Village,
-  founder: Seat,
-  depth: Depth,
-  strand: Strand,
-) -> [Side?; site_count] {
+pub fn inherited(history: Village, founder: Seat, depth: Depth, strand: Strand) -> List<Side?> {
+  claim result.size == site_count
+
   // Stepping forward tells the same story as stepping back.
   claim every site: Site, side: Side {
     (result[site] == side)
@@ -17,7 +13,7 @@ pub fn inherited(
         == Strand { seat: founder, side })
   }
 
-  arrays.filled_by(site => {
+  List.filled_by(site_count, site => {
     origin = history.origin(depth, strand, site, founding_depth)
     if origin.seat == founder { origin.side } else { none }
   })

@@ -1,10 +1,11 @@
 // The scenes of a walk forward from one founder.
-import arrays
 import ./genome { Side, site_count }
 import ./legacy
 import ./pieces
 import ./scene { Band, Card, Scene, Strip }
-import ./village { Depth, Person, Seat, Strand, Village, birth_year, founding_depth, population }
+import ./village {
+  BySeat, Depth, Person, Seat, Strand, Village, birth_year, founding_depth, population,
+}
 import ./words
 
 // What has become of one of the founder's sites.
@@ -34,7 +35,7 @@ pub fn build(history: Village, founder: Seat, depth: Depth, cursor: Seat) -> Sce
   }
 }
 
-fn descendant_cards(history: Village, founder: Seat, depth: Depth) -> [Card; population] {
+fn descendant_cards(history: Village, founder: Seat, depth: Depth) -> BySeat<Card> {
   var cards = scene.blank_cards(history, depth, is_picking: depth == founding_depth)
   lines = history.lines(depth, founding_depth, founder)
   for seat in 0..population {
@@ -53,20 +54,15 @@ fn descendant_cards(history: Village, founder: Seat, depth: Depth) -> [Card; pop
   cards
 }
 
-fn fates_of(
-  history: Village,
-  original: Strand,
-  depth: Depth,
-  at_cursor: Card,
-) -> [Fate; site_count] {
-  arrays.filled_by(site => {
+fn fates_of(history: Village, original: Strand, depth: Depth, at_cursor: Card) -> List<Fate> {
+  List.filled_by(site_count, site => {
     if not legacy.survives(history, original, site, depth) { return Fate.vanished }
     is_here = Side.all.any(side => at_cursor.paint.at(side, site) == :rainbow(original.side))
     if is_here { Fate.at_cursor } else { Fate.with_others }
   })
 }
 
-fn strip(side: Side, fates: [Fate; site_count], is_picking: Bool) -> Strip {
+fn strip(side: Side, fates: [Fate], is_picking: Bool) -> Strip {
   bands = pieces.cut(fates).map(piece => Band {
     start: piece.start,
     end: piece.end,

@@ -9,7 +9,8 @@ pub fn Piece.covers(self, site: Site) -> Bool { @start <= site < @end }
 pub fn Piece.size(self) -> Size { @end - @start }
 
 // Joins neighboring sites that are on one chromosome and have the same source.
-pub fn cut<T: Equal + Copy>(sources: [T; site_count]) -> List<Piece<T>> {
+pub fn cut<T: Equal + Copy>(sources: [T]) -> List<Piece<T>> {
+  require sources.size == site_count
   claim every site: Site { result.count(piece => piece.start <= site < piece.end) == 1 }
   claim every piece in result {
     every site in piece.start..piece.end { sources[site] == piece.source }

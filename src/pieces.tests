@@ -1,6 +1,4 @@
-import arrays
-
-fn bounds(sources: [Bool; site_count]) -> List<(Int, Int)> {
+fn bounds(sources: [Bool]) -> List<(Int, Int)> {
   cut(sources).map(piece => (Int(piece.start), Int(piece.end)))
 }
 
@@ -9,7 +7,7 @@ test "an unbroken set has a piece for each chromosome" {
 }
 
 test "a piece can be the first or the last site alone" {
-  expect bounds(arrays.filled_by(site => site is 0 | 59))
+  expect bounds(List.filled_by(site_count, site => site is 0 | 59))
     == [(0, 1), (1, 25), (25, 45), (45, 59), (59, 60)]
 }
 

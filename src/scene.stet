@@ -1,7 +1,6 @@
 // What one moment of the exhibit shows, apart from where it goes on the screen.
-import arrays
 import ./genome { Side, Site, site_count }
-import ./village { Depth, Seat, Village, population }
+import ./village { BySeat, Depth, Seat, Village, population }
 
 // One of two villagers who are being compared.
 pub type Partner = first | second
@@ -37,9 +36,9 @@ pub data Card {
   paint: Paint = Paint {},
 }
 
-pub fn blank_cards(history: Village, depth: Depth, is_picking: Bool) -> [Card; population] {
+pub fn blank_cards(history: Village, depth: Depth, is_picking: Bool) -> BySeat<Card> {
   standing: Standing = if is_picking { :candidate } else { :outsider }
-  arrays.filled_by(seat => Card { name: history.person(depth, seat).name, standing })
+  List.filled_by(population, seat => Card { name: history.person(depth, seat).name, standing })
 }
 
 // The sites from `start` up to `end`. A band is selected if it has to do with the person at the
@@ -56,7 +55,7 @@ pub data Scene {
   // Two lines about the whole generation, and two about the person at the cursor.
   summary: [Text; 2],
   detail: [Text; 2],
-  cards: [Card; population],
+  cards: BySeat<Card>,
 }
 
 // The person who's most worth a look when a generation first appears.

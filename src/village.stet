@@ -1,5 +1,4 @@
 // A village's whole history: who was born to whom, and what each parent passed down.
-import arrays
 import ./genome { Shuffle, Side, Site }
 
 // The number of people in each generation.
@@ -27,12 +26,12 @@ pub data Strand { seat: Seat, side: Side }
 pub data Inheritance { parent: Seat, shuffle: Shuffle }
 pub data Birth { mother: Inheritance, father: Inheritance }
 
-// Both are indexed by depth, and then by seat. The founders' births aren't known.
-pub data Village {
-  name: Text,
-  people: [[Person; population]; founding_depth + 1],
-  births: [[Birth; population]; founding_depth],
-}
+// Something for each person in a generation.
+pub type BySeat<T> = List<T> where it.size == population
+
+// Both lists are indexed by depth. The founders' births aren't known.
+pub data Village { name: Text, people: List<BySeat<Person>>, births: List<BySeat<Birth>> }
+  where people.size == founding_depth + 1 and births.size == founding_depth
 
 pub fn birth_year(depth: Depth) -> Int { present_year - depth * years_per_generation }
 
@@ -112,20 +111,20 @@ pub spec fn true_lines(
 }
 
 // For everyone at depth `from`, counts the lines that lead from them to one person at depth `to`.
-pub fn Village.lines(self, from: Depth, to: Depth, ancestor: Seat) -> [Size; population] {
+pub fn Village.lines(self, from: Depth, to: Depth, ancestor: Seat) -> BySeat<Size> {
   require from <= to
   claim every person: Seat {
     result[person] == true_lines(self, from, person, to, ancestor)
   }
 
-  var counts: [Size; population] = [0; population]
+  var counts: BySeat<Size> = List.filled(population, 0)
   counts[ancestor] = 1
   for depth in reverse from..to {
     invariant every person: Seat {
       counts[person] == true_lines(self, depth, person, to, ancestor)
     }
 
-    counts = arrays.filled_by(child => {
+    counts = List.filled_by(population, child => {
       counts[@parent(depth, child, :mother)] + counts[@parent(depth, child, :father)]
     })
   }
