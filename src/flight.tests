@@ -1,5 +1,6 @@
 import ./ancestry_scene
 import ./invent
+import ./legacy_scene
 
 test "a flight goes from its start to its end without turning back" (from: u8, to: u8) {
   var flight = Flight { movers: [] }, at = Int(from)
@@ -27,5 +28,16 @@ test "pieces land just where the next scene shows them" (seed: Int, step: u8) {
           == (card.paint.at(side, site) is not none)
       }
     }
+  }
+}
+
+test "going forward, pieces leave from where the parents' scene shows them" (seed: Int, step: u8) {
+  history = invent.village(seed)
+  depth = Int(step) % 12
+  parents = legacy_scene.build(history, 0, depth + 1, 0)
+  children = legacy_scene.build(history, 0, depth, 0)
+  for mover in Flight.new(history, depth, children, :to_children).movers {
+    expect parents.cards[mover.from.seat].paint.at(mover.from.side, mover.site) == mover.ink
+    expect children.cards[mover.to.seat].paint.at(mover.to.side, mover.site) == mover.ink
   }
 }

@@ -1,11 +1,22 @@
 // Types into the built program, PROGRAM, on a terminal of its own, and checks what it draws.
 //
-// Keep this to starting, a key or two and quitting. Test whole screens with a ui.Session.
+// It walks each story to its end, in the smallest window and in a very large one.
 import exec
 import net
 import settings
 import tasks
 import extra/tui
+
+// What to type, and what the screen then shows, whichever village it is.
+const steps = [
+  (" ", "1 generation back"),
+  ("bbbbbbbbbbb", "12 generations back, 4,096 lines"),
+  ("2 ", "of chromosome"),
+  ("bbbbbbbbbbbb", ", 0 still to meet"),
+  ("3", "Whose pieces will last?"),
+  ("ffffffffffff", "12 generations on"),
+  ("?", "Press any key"),
+]
 
 // Plays the program's output on `screen`, which is a terminal emulator, until that shows `text`.
 fn wait_for(terminal: net.Conn, edit screen: tui.Pane, text: Str) {
@@ -15,25 +26,33 @@ fn wait_for(terminal: net.Conn, edit screen: tui.Pane, text: Str) {
   }
 }
 
-fn main() {
+fn visit(columns: tui.Dimension, rows: tui.Dimension) {
   program = settings.program("PROGRAM") else panic("PROGRAM isn't set")
   options = exec.Start {
     input: :terminal,
     output: :terminal,
-    rows: 24,
-    columns: 80,
+    rows,
+    columns,
     input_permit: exec.any_input(),
   }
 
   :started(child) = exec.start(program, options) else panic("it didn't start")
   terminal = Exec.stream(child, :input) else panic("it has no terminal")
-  var screen = tui.Pane.new(80, 24, 0)
+  var screen = tui.Pane.new(columns, rows, 0)
   wait_for(terminal, edit screen, "Pick one")
-  terminal.add(" ".bytes)
-  wait_for(terminal, edit screen, "1 generation back")
+  for (keys, expected) in steps {
+    terminal.add(keys.bytes)
+    wait_for(terminal, edit screen, expected)
+  }
+
   terminal.add("q".bytes)
 
   // Read to the end, since it can't end while the terminal's buffer is full.
   while tasks.limit_waits(10s, () => terminal.next()) is not none {}
   if not exec.wait_for_end(child) is :exited(0) { panic("it didn't end cleanly") }
+}
+
+fn main() {
+  visit(80, 24)
+  visit(400, 120)
 }
