@@ -188,6 +188,6 @@ fn Walk.bequest(self, sex: village.Sex) -> Text {
   match heirs.size {
     0 => "Neither of them carries anything of {words.theirs(sex)}."
     1 => "Only {@name(heirs[0])} carries anything of {words.theirs(sex)}."
-    else => "Both carry something of {words.theirs(sex)}, but no stretch meets in this ancestor."
+    else => "Both carry something of {words.theirs(sex)}, but no new stretch meets here."
   }
 }

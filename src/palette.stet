@@ -10,7 +10,7 @@ pub const page = to_color(page_rgb)
 
 pub const plain = Style { color: :rgb(222, 224, 230), background: page }
 pub const strong = Style { color: :rgb(255, 255, 255), background: page, bold: true }
-pub const muted = Style { color: :rgb(140, 146, 165), background: page }
+pub const muted = Style { color: :rgb(165, 165, 168), background: page }
 pub const accent = Style { color: :rgb(255, 214, 90), background: page, bold: true }
 pub const selected = Style { ..strong, reverse: true }
 pub const no_trace = Style { color: :rgb(170, 170, 170), background: :rgb(72, 72, 72) }
@@ -22,9 +22,10 @@ pub table name(standing: Standing) -> Style {
   :colored   => strong
 }
 
-// A site with no ink. Neighboring chromosomes differ a little.
+// A site with no ink. Neighboring chromosomes differ a little. These have to stay blue on a
+// terminal with 256 colors, since gray means "no trace".
 pub fn empty(site: Site) -> Color {
-  if genome.chromosome_of(site) % 2 == 0 { :rgb(30, 36, 64) } else { :rgb(40, 48, 82) }
+  if genome.chromosome_of(site) % 2 == 0 { :rgb(12, 22, 68) } else { :rgb(18, 30, 86) }
 }
 
 pub fn color(ink: Ink, site: Site) -> Color { to_color(ink_rgb(ink, site)) }
@@ -45,7 +46,7 @@ fn ink_rgb(ink: Ink, site: Site) -> Rgb {
   match ink {
     :rainbow(:mother) => along(warm, site)
     :rainbow(:father) => along(cool, site)
-    :unshared(:first) => (122, 58, 100)
+    :unshared(:first) => (132, 44, 104)
     :unshared(:second) => (44, 90, 135)
     :shared(:first) => (255, 115, 195)
     :shared(:second) => (85, 200, 255)
