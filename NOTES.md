@@ -12,3 +12,15 @@
 5. A stretch that two villagers share meets in the latest ancestor from whom both inherited it.
 6. Stepping forward tells the same story as stepping back, and a founder's piece that has vanished never returns.
 7. No key and no window size breaks the exhibit, and quitting gives the terminal back.
+
+## Other rules
+- Each generation has 18 women and 18 men, and is born 25 years after the last, from 1700 to 2000.
+- Everyone marries once, within their generation. Cousins may marry, but not a sister and a brother. A couple has up to five children, or none.
+- People have three pairs of chromosomes, of 25, 20 and 15 sites, and no sex chromosomes or mutations. That's far less than real people have, so that ancestors go gray within a few steps. The help page says so.
+- A piece is an unbroken run on one of an ancestor's chromosomes, so two pieces side by side can name the same ancestor.
+- A card is too narrow for a column per site, so a column is colored if any of its sites is. The strips show every site.
+- People outside the family are dim names with no card. Only family can be gray, and they turn gray once a step's pieces have landed.
+- With two villagers, an ancestor is gray only if neither has a piece of theirs. A villager can't be compared with themselves.
+- A shared stretch with room for a label shows the birth year of the ancestor where it will meet, and afterward their name.
+- Names recur across generations, but never within one, between parent and child, or for a founder or someone alive today.
+- A smaller window than 80 by 24 shows a request for more room.
