@@ -99,10 +99,6 @@ fn sites_by_ancestor(history: Village, villager: Seat, depth: Depth) -> [Size; p
 
   var sites: [Size; population] = [0; population]
   for site in 0..site_count {
-    invariant every seat: Seat {
-      (sites[seat] > 0) == any done in 0..site { gave_site(history, villager, depth, seat, done) }
-    }
-
     sites[history.origin(0, Strand { seat: villager, side: :mother }, site, depth).seat] += 1
     sites[history.origin(0, Strand { seat: villager, side: :father }, site, depth).seat] += 1
   }

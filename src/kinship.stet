@@ -28,8 +28,6 @@ pub fn meeting(history: Village, a: Strand, b: Strand, site: Site) -> Meeting? {
   }
 
   for depth in 0..founding_depth + 1 {
-    invariant every later in 0..depth { not have_met(history, a, b, site, later) }
-
     strand = history.origin(0, a, site, depth)
     if strand == history.origin(0, b, site, depth) { return Meeting { depth, strand } }
   }

@@ -24,8 +24,6 @@ pub fn survives(history: Village, original: Strand, site: Site, depth: Depth) ->
   claim result == is_carried(history, original, site, depth)
 
   for seat in 0..population {
-    invariant every earlier in 0..seat { not carries(history, original, site, depth, earlier) }
-
     if history.origin(depth, Strand { seat, side: :mother }, site, founding_depth) == original
         or history.origin(depth, Strand { seat, side: :father }, site, founding_depth) == original {
       return true

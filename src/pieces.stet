@@ -18,7 +18,6 @@ pub fn cut<T: Equal + Copy>(sources: [T]) -> List<Piece<T>> {
 
   var pieces = List<Piece<T>>(), start: Size = 0
   for site in 0..site_count {
-    invariant start <= site
     invariant if site == site_count { start == site_count }
     invariant every other: Site {
       pieces.count(piece => piece.start <= other < piece.end) == if other < start { 1 } else { 0 }

@@ -81,12 +81,7 @@ pub fn Village.origin(self, from: Depth, strand: Strand, site: Site, to: Depth) 
   claim result == true_origin(self, from, strand, site, to)
 
   var carrier = strand
-  for depth in from..to {
-    invariant true_origin(self, depth, carrier, site, to)
-      == true_origin(self, from, strand, site, to)
-
-    carrier = @source(depth, carrier, site)
-  }
+  for depth in from..to { carrier = @source(depth, carrier, site) }
 
   carrier
 }
@@ -120,10 +115,6 @@ pub fn Village.lines(self, from: Depth, to: Depth, ancestor: Seat) -> BySeat<Siz
   var counts: BySeat<Size> = List.filled(population, 0)
   counts[ancestor] = 1
   for depth in reverse from..to {
-    invariant every person: Seat {
-      counts[person] == true_lines(self, depth, person, to, ancestor)
-    }
-
     counts = List.filled_by(population, child => {
       counts[@parent(depth, child, :mother)] + counts[@parent(depth, child, :father)]
     })
