@@ -1,3 +1,6 @@
+import ./app { Story }
+import ./screen { Sample, Screen, Window }
+
 fn text(label: Str, is_selected: Bool, width: Int) -> Text {
   band_text(Band { start: 0, end: 1, ink: :rainbow(:mother), label, is_selected }, width)
 }
@@ -8,3 +11,50 @@ expect text("Ada", true, 4) == "▏Ada"
 expect text("Ada", true, 3) == "▏••"
 expect text("Ada", true, 1) == "•"
 expect text("Ada", false, 1) == "▏"
+expect band_text(Band { start: 0, end: 1, ink: none }, 3) == "···"
+
+fn expect_strips(seen: Screen, shown: Scene) {
+  layout = seen.layout
+  has_selection = shown.strips.flat_map(strip => strip.bands).any(band => band.is_selected)
+  for line, strip in shown.strips {
+    row = seen.find_line(shown.caption) + 1 + line
+    expect seen.text(row, 0, layout.strip_columns(0).0).trim() == strip.title
+    for band in strip.bands {
+      (from, to) = (layout.strip_columns(band.start).0, layout.strip_columns(band.end - 1).1)
+      expect seen.text(row, from, to) == band_text(band, to - from)
+      for site in band.start..band.end {
+        style = palette.band(band.ink, site, is_faded: has_selection and not band.is_selected)
+        (first, end) = layout.strip_columns(site)
+        expect seen.rows[row][first..end].all(cell => cell.style == style)
+      }
+    }
+  }
+}
+
+test "every site of every band is drawn, with the band's ink and text" (
+  sample: Sample,
+  window: Window,
+) {
+  shown = sample.scene(each(Story.all))
+  expect_strips(window.show(shown, sample.cursor), shown)
+}
+
+// This goes by the screen alone, so a slip in the layout or the palette can't hide a hole.
+test "a strip is three unbroken chromosomes, with a crack for each piece" (
+  sample: Sample,
+  window: Window,
+) {
+  shown = sample.scene(:ancestors)
+  seen = window.show(shown, sample.cursor)
+  for strip in shown.strips {
+    row = seen.rows[seen.find_line(strip.title)]
+    chromosomes = row.split_where(cell => not cell.style.reverse).filter(cells => cells.size > 0)
+    expect chromosomes.size == 3 and chromosomes.sum(cells => cells.size) >= 60
+    expect chromosomes[0].size > chromosomes[1].size > chromosomes[2].size
+
+    // A selected piece that's one column wide has a dot in place of its crack.
+    cracks = row.count(cell => cell.glyph == '▏')
+    dotted = strip.bands.count(band => band.is_selected and band.end - band.start == 1)
+    expect strip.bands.size - dotted <= cracks <= strip.bands.size
+  }
+}

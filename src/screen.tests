@@ -1,0 +1,72 @@
+// Reads a frame back cell by cell, as a visitor would see it.
+import extra/tui { Frame, Style }
+import ./ancestry_scene
+import ./app { Story }
+import ./draw
+import ./flight { Flight }
+import ./invent
+import ./kinship_scene
+import ./layout { Layout }
+import ./legacy_scene
+import ./scene { Scene }
+import ./village { Depth, Seat }
+
+pub data Cell { glyph: Char, style: Style }
+pub data Screen { layout: Layout, rows: List<List<Cell>> }
+
+pub fn Screen.of(frame: Frame) -> Screen {
+  var rows = List<List<Cell>>()
+  for runs in frame.runs() {
+    var row = List<Cell>()
+    for run in runs {
+      for glyph in run.text.chars { row.push(Cell { glyph, style: run.style }) }
+    }
+
+    row.grow_to(frame.columns, Cell { glyph: ' ', style: Style {} })
+    rows.push(row)
+  }
+
+  Screen { layout: Layout.fit(frame.columns, frame.rows) else panic("it fits"), rows }
+}
+
+pub fn Screen.text(self, row: Int, from: Int, to: Int) -> Text {
+  var text = ""
+  for cell in @rows[row][from..to] { text.push_char(cell.glyph) }
+  text
+}
+
+// A whole row, without its margins.
+pub fn Screen.line(self, row: Int) -> Text { @text(row, 0, @rows[row].size).trim() }
+
+pub fn Screen.find_line(self, start: Str) -> Int {
+  for row in 0..@rows.size {
+    if @line(row).starts_with(start) { return row }
+  }
+
+  panic("no line starts with {start}")
+}
+
+// These ranges reach past the sizes at which the layout stops growing.
+pub type Columns = Int where 80 <= it <= 160
+pub type Rows = Int where 24 <= it <= 44
+pub data Window { columns: Columns, rows: Rows }
+
+pub fn Window.show(self, shown: Scene, cursor: Seat, flight: Flight? = none) -> Screen {
+  var frame = Frame.new((@columns, @rows))
+  draw.background(edit frame)
+  draw.scene(edit frame, Layout.fit(@columns, @rows) else panic("it fits"), shown, cursor, flight)
+  Screen.of(frame)
+}
+
+// Any moment of a story, for a test to generate. With two villagers, the second sits beside the
+// first, and so is often a sister or a brother.
+pub data Sample { seed: Int, picked: Seat, depth: Depth, cursor: Seat }
+
+pub fn Sample.scene(self, story: Story) -> Scene {
+  history = invent.village(@seed)
+  match story {
+    :ancestors => ancestry_scene.build(history, @picked, @depth, @cursor)
+    :relatives => kinship_scene.build(history, @picked, (@picked + 1) % 36, @depth, @cursor)
+    :legacy => legacy_scene.build(history, @picked, @depth, @cursor)
+  }
+}
