@@ -10,6 +10,13 @@ pub fn Labels.on(self, side: Side) -> [Strand] {
   if side is :mother { @mother } else { @father }
 }
 
+// How many of this person's 120 sites came from one of the people who were labeled.
+pub fn Labels.sites_from(self, seat: Int) -> Int {
+  (@mother + @father).count(label => label.seat == seat)
+}
+
+pub fn percent(sites: Int) -> Text { "{(F64(100 * sites) / 120.0).round()}%" }
+
 fn passed_down(parents: [Labels], inherited: Inheritance) -> List<Strand> {
   List.filled_by(60, site => parents[inherited.parent].on(inherited.shuffle[site])[site])
 }
