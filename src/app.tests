@@ -85,3 +85,35 @@ test "every sentence fits the narrowest window" (
     for _ in 0..looks { app.move_cursor(:right) }
   }
 }
+
+test "at each step, pieces leave the cards that had them, for cards that have them now" (
+  seed: Int,
+  picked: Seat,
+) {
+  var app = App.new(seed)
+  app.begin(each(Story.all))
+  for _ in 0..picked { app.move_cursor(:right) }
+  if app.needs_companion() { app.go_on() }
+  for is_forward in [true, true, false, false, false, true] {
+    (before, depth) = (app.scene(), app.depth)
+    if is_forward { app.step_forward() } else { app.step_back() }
+    if app.depth == depth { continue }
+
+    after = app.scene()
+    step = app.flight else panic("a step is animated")
+    children = if is_forward { after } else { before }
+    expect step.movers.size == children.cards.sum(card => card.paint.inked_sites())
+    for mover in step.movers {
+      expect before.cards[mover.from.seat].paint.at(mover.from.side, mover.site) is not none
+      expect after.cards[mover.to.seat].paint.at(mover.to.side, mover.site) is not none
+    }
+  }
+}
+
+test "m does nothing until two villagers are picked" {
+  var app = App.new(1)
+  app.begin(each(Story.all))
+  before = (app.depth, app.cursor)
+  app.go_to_next_meeting()
+  expect (app.depth, app.cursor) == before and app.flight is none
+}

@@ -1,7 +1,12 @@
 // A Session runs the view with no terminal.
+import ./ancestry_scene
 import ./invent
+import ./kinship_scene
+import ./legacy_scene
 import ./model
-import ./village
+import ./scene { Scene }
+import ./screen { Screen, Window }
+import ./village { Depth, Seat, Village }
 
 const down = "\x1b[B"
 const right = "\x1b[C"
@@ -51,7 +56,7 @@ test "a small window asks for more room, and q still quits" {
 
 test "on the screen, an ancestor has color or says that they left no trace" (
   seed: Int,
-  steps: village.Depth,
+  steps: Depth,
 ) {
   var visit = Visit.new(seed, each((80, 24), (133, 41)))
   frame = visit.press("b".repeat(steps))
@@ -167,4 +172,113 @@ test "no keys or window sizes break the exhibit" (seed: Int, actions: List<Actio
     _ = visit.render()
     expect not visit.session.has_quit()
   }
+}
+
+test "no other bytes break it either, at any point of any story" (typed: List<Text>) {
+  var visit = Visit.new()
+  _ = visit.press(each("", "bbb", "2 m", "3ff", "?"))
+  for keys in typed {
+    expect visit.press(keys).text().contains("Ancestors Who Left No Trace")
+  }
+}
+
+table Press | bytes: Str {
+  go_on     | " "
+  back      | "b"
+  forward   | "f"
+  left      | "\x1b[D"
+  right     | "\x1b[C"
+  up        | "\x1b[A"
+  down      | "\x1b[B"
+  again     | "\x1b"
+  one       | "1"
+  two       | "2"
+  founder   | "3"
+}
+
+// What the visitor has asked to see, going by the keys in README.md.
+type Request { story: Story = :ancestors, first: Seat? = none, picked: Seat = 0, depth: Depth = 0 }
+
+fn Request.start(self) -> Depth {
+  if @story is :legacy { 12 } else { 0 }
+}
+
+fn Request.press(edit self, press: Press) {
+  awaits_first = @story is :relatives and @first is none
+  match press {
+    :go_on if awaits_first => (@first, @picked) = (@picked, (@picked + 6) % 36)
+    :go_on => @press(if @story is :legacy { :forward } else { :back })
+    :back => if not awaits_first { @depth = min(@depth + 1, 12) }
+    :forward => @depth = max(@depth - 1, 0)
+    :left => @choose(35)
+    :right => @choose(1)
+    :up => @choose(30)
+    :down => @choose(6)
+    :again => @begin(@story)
+    :one => @begin(:ancestors)
+    :two => @begin(:relatives)
+    :founder => @begin(:legacy)
+  }
+}
+
+fn Request.choose(edit self, seats: Seat) {
+  if @depth != @start() { return }
+  @picked = (@picked + seats) % 36
+  if @first == @picked { @choose(seats) }
+}
+
+fn Request.begin(edit self, story: Story) {
+  (@story, @first) = (story, none)
+  @depth = @start()
+}
+
+fn Request.scene(self, history: Village, cursor: Seat) -> Scene {
+  if @story is :ancestors {
+    return ancestry_scene.build(history, @picked, @depth, cursor)
+  }
+
+  if @story is :legacy { return legacy_scene.build(history, @picked, @depth, cursor) }
+  first = @first else return kinship_scene.first_pick(history, @picked)
+  kinship_scene.build(history, first, @picked, @depth, cursor)
+}
+
+fn expect_requested_scenes(seed: Int, presses: [Press]) {
+  var visit = Visit.new(seed), request = Request {}
+  for press in presses {
+    seen = Screen.of(visit.press(press.bytes))
+    request.press(press)
+    cursor = if request.depth == request.start() { request.picked } else { visit.app.cursor }
+    shown = request.scene(visit.app.history.value, cursor)
+    wanted = Window { columns: 80, rows: 24 }.show(shown, cursor)
+    (top, end) = (seen.layout.strips_row, seen.layout.keys_row)
+    expect seen.rows[top..end] == wanted.rows[top..end]
+    expect seen.line(seen.layout.title_row + 1).contains("[{2000 - 25 * request.depth}]")
+  }
+}
+
+type Presses = List<Press> where it.size <= 24
+
+test "the screen shows the people and the generation that the keys asked for" (
+  seed: Int,
+  presses: Presses,
+) {
+  expect_requested_scenes(seed, presses)
+}
+
+test "each story follows its pick while the visitor looks around, and steps both ways" {
+  expect_requested_scenes(1, [
+    each(Press.one, :two, :founder),
+    :left,
+    :up,
+    :go_on,
+    :up,
+    :go_on,
+    :go_on,
+    :right,
+    :down,
+    :back,
+    :forward,
+    :again,
+    :one,
+  ])
 }
