@@ -45,3 +45,13 @@ test "nobody else has the name of a founder, or of one of today's villagers" (se
     expect everyone.count(name => name == person.name) == 1
   }
 }
+
+test "a generation has 18 women and 18 men, and nobody has more than five children" (seed: Int) {
+  place = village(seed)
+  expect place.people.all(people => people.count(person => person.sex is :female) == 18)
+  for births in place.births {
+    for seat in 0..population {
+      expect births.count(birth => birth.mother.parent == seat or birth.father.parent == seat) <= 5
+    }
+  }
+}
