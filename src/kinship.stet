@@ -37,26 +37,98 @@ pub fn meeting(history: Village, a: Strand, b: Strand, site: Site) -> Meeting? {
 
 // The sites from `start` up to `end`, on one set of the first villager's and one of the second's.
 pub data Stretch { first: Side, second: Side, start: Site, end: Size, meeting: Meeting }
+  where start < end <= site_count
+
+pub spec fn covers(stretch: Stretch, first: Side, second: Side, site: Site) -> Bool {
+  stretch.first == first and stretch.second == second and stretch.start <= site < stretch.end
+}
+
+// Both strands inherited the site from this ancestor's strand, and from nobody later.
+pub spec fn meet_in(history: Village, a: Strand, b: Strand, site: Site, place: Meeting) -> Bool {
+  place.strand == true_origin(history, 0, a, site, place.depth)
+    and place.strand == true_origin(history, 0, b, site, place.depth)
+    and every later in 0..place.depth { not have_met(history, a, b, site, later) }
+}
+
+pub spec fn ever_meet(history: Village, a: Strand, b: Strand, site: Site) -> Bool {
+  any depth in 0..=founding_depth { have_met(history, a, b, site, depth) }
+}
 
 // Compares each of one villager's two sets with each of the other's.
 pub fn shared_stretches(history: Village, first: Seat, second: Seat) -> List<Stretch> {
+  // A site that meets is in one stretch, and any other site is in none.
+  claim every own: Side, theirs: Side, site: Site {
+    result.count(stretch => covers(stretch, own, theirs, site))
+      == if ever_meet(
+        history,
+        Strand { seat: first, side: own },
+        Strand { seat: second, side: theirs },
+        site,
+      ) {
+        1
+      } else {
+        0
+      }
+  }
+
+  // All of a stretch meets in the ancestor that it names.
+  claim every stretch in result {
+    every site in stretch.start..stretch.end {
+      meet_in(
+        history,
+        Strand { seat: first, side: stretch.first },
+        Strand { seat: second, side: stretch.second },
+        site,
+        stretch.meeting,
+      )
+    }
+  }
+
   var found = List<Stretch>()
   for first_side in Side.all {
     for second_side in Side.all {
       (a, b) =
         (Strand { seat: first, side: first_side }, Strand { seat: second, side: second_side })
-      meetings = List.filled_by(site_count, site => meeting(history, a, b, site))
-      for piece in pieces.cut(meetings) {
-        shared = piece.source else continue
-        found.push(Stretch {
-          first: first_side,
-          second: second_side,
-          start: piece.start,
-          end: piece.end,
-          meeting: shared,
-        })
-      }
+      found.append(stretches_between(history, a, b))
     }
+  }
+
+  found
+}
+
+fn stretches_between(history: Village, a: Strand, b: Strand) -> List<Stretch> {
+  claim every own: Side, theirs: Side, site: Site {
+    result.count(stretch => covers(stretch, own, theirs, site))
+      == if own == a.side and theirs == b.side and ever_meet(history, a, b, site) { 1 } else { 0 }
+  }
+
+  claim every stretch in result {
+    stretch.first == a.side
+      and stretch.second == b.side
+      and every site in stretch.start..stretch.end { meet_in(history, a, b, site, stretch.meeting) }
+  }
+
+  meetings = List.filled_by(site_count, site => meeting(history, a, b, site))
+  runs = pieces.cut(meetings)
+  var found = List<Stretch>()
+  for at, piece in runs {
+    invariant every own: Side, theirs: Side, site: Site {
+      found.count(stretch => covers(stretch, own, theirs, site))
+        == if own == a.side and theirs == b.side and meetings[site] is not none {
+          runs[..at].count(run => run.start <= site < run.end)
+        } else {
+          0
+        }
+    }
+
+    shared = piece.source else continue
+    found.push(Stretch {
+      first: a.side,
+      second: b.side,
+      start: piece.start,
+      end: piece.end,
+      meeting: shared,
+    })
   }
 
   found
