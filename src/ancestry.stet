@@ -76,8 +76,49 @@ pub fn ancestors(history: Village, villager: Seat, depth: Depth) -> List<Ancesto
   found
 }
 
-spec fn has_inherited(history: Village, villager: Seat, depth: Depth, ancestor: Seat) -> Bool {
+pub spec fn is_ancestor(history: Village, villager: Seat, depth: Depth, seat: Seat) -> Bool {
+  true_lines(history, 0, villager, depth, seat) > 0
+}
+
+pub spec fn has_inherited(history: Village, villager: Seat, depth: Depth, ancestor: Seat) -> Bool {
   any site in 0..site_count { gave_site(history, villager, depth, ancestor, site) }
+}
+
+// The villager has a copy of this site of an ancestor's strand, on either of their own two.
+pub spec fn passed_down(
+  history: Village,
+  villager: Seat,
+  depth: Depth,
+  strand: Strand,
+  site: Site,
+) -> Bool {
+  true_origin(history, 0, Strand { seat: villager, side: :mother }, site, depth) == strand
+    or true_origin(history, 0, Strand { seat: villager, side: :father }, site, depth) == strand
+}
+
+// Nobody who passed something down can be missing from the list of ancestors.
+pub proof fn givers_are_ancestors(history: Village, villager: Seat, depth: Depth) {
+  claim every seat: Seat {
+    if has_inherited(history, villager, depth, seat) { is_ancestor(history, villager, depth, seat) }
+  }
+
+  prove every site: Site {
+    is_ancestor(
+      history,
+      villager,
+      depth,
+      true_origin(history, 0, Strand { seat: villager, side: :mother }, site, depth).seat,
+    )
+      and is_ancestor(
+        history,
+        villager,
+        depth,
+        true_origin(history, 0, Strand { seat: villager, side: :father }, site, depth).seat,
+      )
+  } by {
+    village.origin_is_an_ancestor(history, 0, Strand { seat: villager, side: :mother }, site, depth)
+    village.origin_is_an_ancestor(history, 0, Strand { seat: villager, side: :father }, site, depth)
+  }
 }
 
 spec fn gave_site(

@@ -1,26 +1,80 @@
 // The scenes of a walk back through one villager's ancestors.
-import ./ancestry { Ancestor, Trace }
-import ./genome { Side }
-import ./scene { Band, Scene, Strip }
-import ./village { Depth, Seat, Village, birth_year, population }
+import ./ancestry { Ancestor, Trace, has_inherited, is_ancestor, passed_down }
+import ./genome { Side, Site }
+import ./pieces { Piece }
+import ./scene { Band, Card, Ink, Scene, Strip }
+import ./village {
+  BySeat, Depth, Seat, Strand, Village, birth_year, population, true_lines, true_origin,
+}
 import ./words
 
 pub fn build(history: Village, villager: Seat, depth: Depth, cursor: Seat) -> Scene {
+  // An ancestor is gray when no piece comes from them, and nobody else is. Whoever gave a piece is
+  // colored.
+  claim every seat: Seat {
+    (result.cards[seat].standing is :gray)
+        == (is_ancestor(history, villager, depth, seat)
+          and not has_inherited(history, villager, depth, seat))
+      and (result.cards[seat].standing is :colored) == has_inherited(history, villager, depth, seat)
+  }
+
+  // A person's one card counts all the lines that lead to them.
+  claim every seat: Seat {
+    result.cards[seat].lines == true_lines(history, 0, villager, depth, seat)
+  }
+
+  // A site on a card has ink if the villager inherited it from there, and only then.
+  claim every seat: Seat, side: Side, site: Site {
+    (result.cards[seat].paint.at(side, site) is not none)
+      == passed_down(history, villager, depth, Strand { seat, side }, site)
+  }
+
+  // Each site of the two strips is in one band, which has ink and names its true carrier.
+  claim result.strips.size == 2
+  claim every side: Side, site: Site {
+    result.strips[Int(side)].bands.count(band => band.start <= site < band.end) == 1
+  }
+
+  claim every side: Side {
+    every band in result.strips[Int(side)].bands {
+      band.ink == :rainbow(side) and every site in band.start..band.end {
+        if depth > 0 {
+          band.label
+            == history.people[depth][
+              true_origin(history, 0, Strand { seat: villager, side }, site, depth).seat
+            ].name
+        }
+      }
+    }
+  }
+
   traced = ancestry.trace_back(history, villager, depth)
   ancestors = ancestry.ancestors(history, villager, depth)
-  var cards = scene.blank_cards(history, depth, is_picking: depth == 0)
-  for ancestor in ancestors {
+  proof ancestry.givers_are_ancestors(history, villager, depth)
+  var cards: BySeat<Card> = scene.blank_cards(history, depth, is_picking: depth == 0)
+  for at, ancestor in ancestors {
+    invariant every seat: Seat {
+      if ancestors[..at].any(each => each.seat == seat) {
+        cards[seat].lines == true_lines(history, 0, villager, depth, seat)
+          and cards[seat].standing
+            == if has_inherited(history, villager, depth, seat) { :colored } else { :gray }
+      } else {
+        cards[seat].lines == 0 and cards[seat].standing is :candidate | :outsider
+      }
+    }
+
     cards[ancestor.seat].standing = if ancestor.left_no_trace() { :gray } else { :colored }
     cards[ancestor.seat].lines = ancestor.lines
   }
 
-  for side in Side.all {
-    for piece in traced.pieces(side) {
-      for site in piece.start..piece.end {
-        cards[piece.source.seat].paint.put(piece.source.side, site, :rainbow(side))
-      }
-    }
+  prove every seat: Seat, side: Side, site: Site { cards[seat].paint.at(side, site) is none }
+  prove every own: Side, strand: Strand, site: Site {
+    has_piece(traced.pieces(own), strand, site)
+      == (true_origin(history, 0, Strand { seat: villager, side: own }, site, depth) == strand)
   }
+
+  paint_pieces(edit cards, traced.from_mother, :rainbow(:mother))
+  paint_pieces(edit cards, traced.from_father, :rainbow(:father))
 
   name = history.person(0, villager).name
   Scene {
@@ -33,6 +87,52 @@ pub fn build(history: Village, villager: Seat, depth: Depth, cursor: Seat) -> Sc
     summary: if depth == 0 { invitation(history) } else { summary(name, depth, traced, ancestors) },
     detail: detail(history, name, depth, cursor, ancestors),
     cards,
+  }
+}
+
+spec fn has_piece(pieces: [Piece<Strand>], strand: Strand, site: Site) -> Bool {
+  pieces.any(piece => piece.start <= site < piece.end and piece.source == strand)
+}
+
+// Puts each piece on its carrier's card.
+fn paint_pieces(edit cards: BySeat<Card>, pieces: [Piece<Strand>], ink: Ink) {
+  claim every seat: Seat {
+    cards[seat].standing == (old cards)[seat].standing
+      and cards[seat].lines == (old cards)[seat].lines
+  }
+
+  claim every seat: Seat, side: Side, site: Site {
+    cards[seat].paint.at(side, site)
+      == if has_piece(pieces, Strand { seat, side }, site) {
+        ink
+      } else {
+        (old cards)[seat].paint.at(side, site)
+      }
+  }
+
+  for at, piece in pieces {
+    invariant every seat: Seat, side: Side, site: Site {
+      cards[seat].paint.at(side, site)
+        == if has_piece(pieces[..at], Strand { seat, side }, site) {
+          ink
+        } else {
+          (old cards)[seat].paint.at(side, site)
+        }
+    }
+
+    spec before = cards
+    for site in piece.start..piece.end {
+      invariant every seat: Seat, side: Side, other: Site {
+        cards[seat].paint.at(side, other)
+          == if piece.start <= other < site and piece.source == Strand { seat, side } {
+            ink
+          } else {
+            before[seat].paint.at(side, other)
+          }
+      }
+
+      cards[piece.source.seat].paint.put(piece.source.side, site, ink)
+    }
   }
 }
 
