@@ -1,5 +1,5 @@
 // The scenes of a walk back with two villagers, whose shared stretches meet along the way.
-import ./ancestry { Ancestor }
+import ./ancestry { Ancestor, has_inherited, is_ancestor }
 import ./ancestry_scene
 import ./genome { Side, Site, site_count }
 import ./kinship { Meeting, Stretch }
@@ -30,6 +30,21 @@ pub fn first_pick(history: Village, cursor: Seat) -> Scene {
 }
 
 pub fn build(history: Village, first: Seat, second: Seat, depth: Depth, cursor: Seat) -> Scene {
+  // An ancestor of either is gray when neither has a piece of theirs, and nobody else is.
+  claim every seat: Seat {
+    (result.cards[seat].standing is :colored)
+      == (has_inherited(history, first, depth, seat) or has_inherited(history, second, depth, seat))
+  }
+
+  claim every seat: Seat {
+    (result.cards[seat].standing is :gray)
+      == ((is_ancestor(history, first, depth, seat) or is_ancestor(history, second, depth, seat))
+        and not has_inherited(history, first, depth, seat)
+        and not has_inherited(history, second, depth, seat))
+  }
+
+  proof ancestry.givers_are_ancestors(history, first, depth)
+  proof ancestry.givers_are_ancestors(history, second, depth)
   walk = Walk {
     history,
     villagers: [first, second],
@@ -102,36 +117,88 @@ fn Walk.strip(self, partner: Partner, side: Side) -> Strip {
   Strip { title: if side is :mother { @name(partner) } else { "" }, bands }
 }
 
-fn Walk.cards(self) -> BySeat<Card> {
-  var cards = scene.blank_cards(@history, @depth, is_picking: @depth == 0)
-  for partner in Partner.all {
-    for ancestor in @ancestors[Int(partner)] {
-      edit card = cards[ancestor.seat]
-      if not ancestor.left_no_trace() {
-        card.standing = :colored
-      } else if card.standing is not :colored {
-        card.standing = :gray
-      }
-    }
+spec fn is_listed(ancestors: [Ancestor], seat: Seat) -> Bool {
+  ancestors.any(ancestor => ancestor.seat == seat)
+}
 
-    for side in Side.all {
-      own = Strand { seat: @villagers[Int(partner)], side }
-      for site in 0..site_count {
-        carrier = @history.origin(0, own, site, @depth)
-        cards[carrier.seat].paint.put(
-          carrier.side,
-          site,
-          @ink(partner, @meeting_at(partner, side, site)),
-        )
-      }
-    }
+spec fn is_giver(ancestors: [Ancestor], seat: Seat) -> Bool {
+  ancestors.any(ancestor => ancestor.seat == seat and not ancestor.left_no_trace())
+}
+
+spec fn ends_in(stretches: [Stretch], depth: Depth, seat: Seat) -> Bool {
+  stretches.any(stretch => stretch.meeting.depth == depth and stretch.meeting.strand.seat == seat)
+}
+
+fn Walk.cards(self) -> BySeat<Card> {
+  claim every seat: Seat {
+    (result[seat].standing is :colored)
+        == (is_giver(@ancestors[0], seat) or is_giver(@ancestors[1], seat))
+      and (result[seat].standing is :colored | :gray)
+        == (is_listed(@ancestors[0], seat) or is_listed(@ancestors[1], seat))
+      and result[seat].is_starred == ends_in(@stretches, @depth, seat)
   }
 
-  for stretch in @stretches {
+  var cards: BySeat<Card> = scene.blank_cards(@history, @depth, is_picking: @depth == 0)
+  for partner in Partner.all {
+    add_family(edit cards, @ancestors[Int(partner)])
+    @paint(edit cards, partner)
+  }
+
+  for at, stretch in @stretches {
+    invariant every seat: Seat {
+      cards[seat].is_starred == ends_in(@stretches[..at], @depth, seat)
+    }
+
     if stretch.meeting.depth == @depth { cards[stretch.meeting.strand.seat].is_starred = true }
   }
 
   cards
+}
+
+// Someone who gave a piece to the other villager stays colored.
+fn add_family(edit cards: BySeat<Card>, ancestors: [Ancestor]) {
+  claim every seat: Seat {
+    (cards[seat].standing is :colored)
+        == ((old cards)[seat].standing is :colored or is_giver(ancestors, seat))
+      and (cards[seat].standing is :colored | :gray)
+        == ((old cards)[seat].standing is :colored | :gray or is_listed(ancestors, seat))
+      and cards[seat].is_starred == (old cards)[seat].is_starred
+  }
+
+  for at, ancestor in ancestors {
+    invariant every seat: Seat {
+      (cards[seat].standing is :colored)
+          == ((old cards)[seat].standing is :colored or is_giver(ancestors[..at], seat))
+        and (cards[seat].standing is :colored | :gray)
+          == ((old cards)[seat].standing is :colored | :gray or is_listed(ancestors[..at], seat))
+    }
+
+    edit card = cards[ancestor.seat]
+    if not ancestor.left_no_trace() {
+      card.standing = :colored
+    } else if card.standing is not :colored {
+      card.standing = :gray
+    }
+  }
+}
+
+fn Walk.paint(self, edit cards: BySeat<Card>, partner: Partner) {
+  claim every seat: Seat {
+    cards[seat].standing == (old cards)[seat].standing
+      and cards[seat].is_starred == (old cards)[seat].is_starred
+  }
+
+  for side in Side.all {
+    own = Strand { seat: @villagers[Int(partner)], side }
+    for site in 0..site_count {
+      carrier = @history.origin(0, own, site, @depth)
+      cards[carrier.seat].paint.put(
+        carrier.side,
+        site,
+        @ink(partner, @meeting_at(partner, side, site)),
+      )
+    }
+  }
 }
 
 fn Walk.invitation(self) -> [Text; 2] {
