@@ -133,3 +133,84 @@ fn stretches_between(history: Village, a: Strand, b: Strand) -> List<Stretch> {
 
   found
 }
+
+// Some site of the two villagers meets in this person.
+pub spec fn is_meeting_place(
+  history: Village,
+  first: Seat,
+  second: Seat,
+  depth: Depth,
+  seat: Seat,
+) -> Bool {
+  any own: Side, theirs: Side, site: Site {
+    meets_in_person(
+      history,
+      Strand { seat: first, side: own },
+      Strand { seat: second, side: theirs },
+      site,
+      depth,
+      seat,
+    )
+  }
+}
+
+pub spec fn meets_in_person(
+  history: Village,
+  a: Strand,
+  b: Strand,
+  site: Site,
+  depth: Depth,
+  seat: Seat,
+) -> Bool {
+  strand = true_origin(history, 0, a, site, depth)
+  strand.seat == seat and meet_in(history, a, b, site, Meeting { depth, strand })
+}
+
+pub spec fn ends_in(stretches: [Stretch], depth: Depth, seat: Seat) -> Bool {
+  stretches.any(stretch => stretch.meeting.depth == depth and stretch.meeting.strand.seat == seat)
+}
+
+pub proof fn stretches_end_in_meeting_places(
+  history: Village,
+  first: Seat,
+  second: Seat,
+  depth: Depth,
+  seat: Seat,
+) {
+  claim ends_in(shared_stretches(history, first, second), depth, seat)
+    == is_meeting_place(history, first, second, depth, seat)
+
+  stretches = shared_stretches(history, first, second)
+  prove every stretch in stretches {
+    meets_in_person(
+      history,
+      Strand { seat: first, side: stretch.first },
+      Strand { seat: second, side: stretch.second },
+      stretch.start,
+      stretch.meeting.depth,
+      stretch.meeting.strand.seat,
+    )
+  }
+
+  prove every own: Side, theirs: Side, site: Site {
+    if meets_in_person(
+      history,
+      Strand { seat: first, side: own },
+      Strand { seat: second, side: theirs },
+      site,
+      depth,
+      seat,
+    ) {
+      ends_in(stretches, depth, seat)
+    }
+  } by {
+    prove ever_meet(
+      history,
+      Strand { seat: first, side: own },
+      Strand { seat: second, side: theirs },
+      site,
+    )
+    prove stretches.count(stretch => covers(stretch, own, theirs, site)) == 1
+    prove any stretch in stretches { covers(stretch, own, theirs, site) }
+  }
+}

@@ -2,7 +2,7 @@
 import ./ancestry { Ancestor, has_inherited, is_ancestor }
 import ./ancestry_scene
 import ./genome { Side, Site, site_count }
-import ./kinship { Meeting, Stretch }
+import ./kinship { Meeting, Stretch, ends_in, is_meeting_place }
 import ./pieces
 import ./scene { Band, Card, Ink, Partner, Scene, Strip }
 import ./village { BySeat, Depth, Seat, Strand, Village, birth_year }
@@ -43,6 +43,11 @@ pub fn build(history: Village, first: Seat, second: Seat, depth: Depth, cursor: 
         and not has_inherited(history, second, depth, seat))
   }
 
+  // The stars are on those in whom a site meets.
+  claim every seat: Seat {
+    result.cards[seat].is_starred == is_meeting_place(history, first, second, depth, seat)
+  }
+
   proof ancestry.givers_are_ancestors(history, first, depth)
   proof ancestry.givers_are_ancestors(history, second, depth)
   walk = Walk {
@@ -55,6 +60,12 @@ pub fn build(history: Village, first: Seat, second: Seat, depth: Depth, cursor: 
       ancestry.ancestors(history, first, depth),
       ancestry.ancestors(history, second, depth),
     ],
+  }
+
+  prove every seat: Seat {
+    ends_in(walk.stretches, depth, seat) == is_meeting_place(history, first, second, depth, seat)
+  } by {
+    kinship.stretches_end_in_meeting_places(history, first, second, depth, seat)
   }
 
   Scene {
@@ -123,10 +134,6 @@ spec fn is_listed(ancestors: [Ancestor], seat: Seat) -> Bool {
 
 spec fn is_giver(ancestors: [Ancestor], seat: Seat) -> Bool {
   ancestors.any(ancestor => ancestor.seat == seat and not ancestor.left_no_trace())
-}
-
-spec fn ends_in(stretches: [Stretch], depth: Depth, seat: Seat) -> Bool {
-  stretches.any(stretch => stretch.meeting.depth == depth and stretch.meeting.strand.seat == seat)
 }
 
 fn Walk.cards(self) -> BySeat<Card> {
