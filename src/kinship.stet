@@ -7,7 +7,7 @@ import ./village { Depth, Seat, Strand, Village, founding_depth, true_origin }
 pub data Meeting { depth: Depth, strand: Strand }
 
 // The two strands have one origin at this depth and site.
-spec fn have_met(history: Village, a: Strand, b: Strand, site: Site, depth: Depth) -> Bool {
+pub spec fn have_met(history: Village, a: Strand, b: Strand, site: Site, depth: Depth) -> Bool {
   true_origin(history, 0, a, site, depth) == true_origin(history, 0, b, site, depth)
 }
 
@@ -54,11 +54,15 @@ pub spec fn ever_meet(history: Village, a: Strand, b: Strand, site: Site) -> Boo
   any depth in 0..=founding_depth { have_met(history, a, b, site, depth) }
 }
 
-// Compares each of one villager's two sets with each of the other's.
-pub fn shared_stretches(history: Village, first: Seat, second: Seat) -> List<Stretch> {
-  // A site that meets is in one stretch, and any other site is in none.
-  claim every own: Side, theirs: Side, site: Site {
-    result.count(stretch => covers(stretch, own, theirs, site))
+// A site that meets is in one stretch, and any other site is in none.
+pub spec fn cover_what_meets(
+  history: Village,
+  first: Seat,
+  second: Seat,
+  stretches: [Stretch],
+) -> Bool {
+  every own: Side, theirs: Side, site: Site {
+    stretches.count(stretch => covers(stretch, own, theirs, site))
       == if ever_meet(
         history,
         Strand { seat: first, side: own },
@@ -70,9 +74,16 @@ pub fn shared_stretches(history: Village, first: Seat, second: Seat) -> List<Str
         0
       }
   }
+}
 
-  // All of a stretch meets in the ancestor that it names.
-  claim every stretch in result {
+// All of a stretch meets in the ancestor that it names.
+pub spec fn name_their_meetings(
+  history: Village,
+  first: Seat,
+  second: Seat,
+  stretches: [Stretch],
+) -> Bool {
+  every stretch in stretches {
     every site in stretch.start..stretch.end {
       meet_in(
         history,
@@ -83,6 +94,12 @@ pub fn shared_stretches(history: Village, first: Seat, second: Seat) -> List<Str
       )
     }
   }
+}
+
+// Compares each of one villager's two sets with each of the other's.
+pub fn shared_stretches(history: Village, first: Seat, second: Seat) -> List<Stretch> {
+  claim cover_what_meets(history, first, second, result)
+  claim name_their_meetings(history, first, second, result)
 
   var found = List<Stretch>()
   for first_side in Side.all {
@@ -174,13 +191,14 @@ pub proof fn stretches_end_in_meeting_places(
   history: Village,
   first: Seat,
   second: Seat,
+  stretches: [Stretch],
   depth: Depth,
   seat: Seat,
 ) {
-  claim ends_in(shared_stretches(history, first, second), depth, seat)
-    == is_meeting_place(history, first, second, depth, seat)
+  require cover_what_meets(history, first, second, stretches)
+  require name_their_meetings(history, first, second, stretches)
+  claim ends_in(stretches, depth, seat) == is_meeting_place(history, first, second, depth, seat)
 
-  stretches = shared_stretches(history, first, second)
   prove every stretch in stretches {
     meets_in_person(
       history,

@@ -2,10 +2,12 @@
 import ./ancestry { Ancestor, has_inherited, is_ancestor }
 import ./ancestry_scene
 import ./genome { Side, Site, site_count }
-import ./kinship { Meeting, Stretch, ends_in, is_meeting_place }
+import ./kinship {
+  Meeting, Stretch, covers, ends_in, ever_meet, have_met, is_meeting_place, meet_in,
+}
 import ./pieces
 import ./scene { Band, Card, Ink, Partner, Scene, Strip }
-import ./village { BySeat, Depth, Seat, Strand, Village, birth_year }
+import ./village { BySeat, Depth, Seat, Strand, Village, birth_year, founding_depth }
 import ./words
 
 // What all the parts of one scene are made from.
@@ -17,6 +19,8 @@ type Walk {
   stretches: List<Stretch>,
   ancestors: [List<Ancestor>; 2],
 }
+  claim kinship.cover_what_meets(@history, @villagers[0], @villagers[1], @stretches)
+  claim kinship.name_their_meetings(@history, @villagers[0], @villagers[1], @stretches)
 
 // The scene before the first of the two has been picked.
 pub fn first_pick(history: Village, cursor: Seat) -> Scene {
@@ -48,6 +52,19 @@ pub fn build(history: Village, first: Seat, second: Seat, depth: Depth, cursor: 
     result.cards[seat].is_starred == is_meeting_place(history, first, second, depth, seat)
   }
 
+  // The first villager's two strips come before the second's.
+  claim result.strips.size == 4
+  claim every side: Side {
+    is_true_strip(history, Strand { seat: first, side }, second, depth, result.strips[Int(side)])
+      and is_true_strip(
+        history,
+        Strand { seat: second, side },
+        first,
+        depth,
+        result.strips[2 + Int(side)],
+      )
+  }
+
   proof ancestry.givers_are_ancestors(history, first, depth)
   proof ancestry.givers_are_ancestors(history, second, depth)
   walk = Walk {
@@ -65,7 +82,7 @@ pub fn build(history: Village, first: Seat, second: Seat, depth: Depth, cursor: 
   prove every seat: Seat {
     ends_in(walk.stretches, depth, seat) == is_meeting_place(history, first, second, depth, seat)
   } by {
-    kinship.stretches_end_in_meeting_places(history, first, second, depth, seat)
+    kinship.stretches_end_in_meeting_places(history, first, second, walk.stretches, depth, seat)
   }
 
   Scene {
@@ -79,6 +96,73 @@ pub fn build(history: Village, first: Seat, second: Seat, depth: Depth, cursor: 
     detail: walk.detail(),
     cards: walk.cards(),
   }
+}
+
+// Each site of the strand `own` is in one band, which says truly whether it's shared with `other`.
+spec fn is_true_strip(
+  history: Village,
+  own: Strand,
+  other: Seat,
+  depth: Depth,
+  strip: Strip,
+) -> Bool {
+  (every site: Site {
+    strip.bands.count(band => band.start <= site < band.end) == 1
+  })
+    and every band in strip.bands {
+      every site: Site {
+        if band.start <= site < band.end { is_true_band(history, own, other, depth, site, band) }
+      }
+    }
+}
+
+// A site is gold once it has met, and then names an ancestor in whom it did. Until then it's bright
+// if it will meet, and dull if it never does.
+spec fn is_true_band(
+  history: Village,
+  own: Strand,
+  other: Seat,
+  depth: Depth,
+  site: Site,
+  band: Band,
+) -> Bool {
+  match band.ink {
+    some(:met) => any place: Meeting {
+      place.depth <= depth
+        and meets_either(history, own, other, site, place)
+        and band.label == history.people[place.depth][place.strand.seat].name
+    }
+    some(:shared(_)) => is_apart(history, own, other, site, depth)
+      and not is_apart(history, own, other, site, founding_depth)
+    some(:unshared(_)) => is_apart(history, own, other, site, founding_depth)
+    else => false
+  }
+}
+
+spec fn meets_either(
+  history: Village,
+  own: Strand,
+  other: Seat,
+  site: Site,
+  place: Meeting,
+) -> Bool {
+  meet_in(history, own, Strand { seat: other, side: :mother }, site, place)
+    or meet_in(history, own, Strand { seat: other, side: :father }, site, place)
+}
+
+// As far back as `depth`, this site has met neither of the other villager's sets.
+spec fn is_apart(history: Village, own: Strand, other: Seat, site: Site, depth: Depth) -> Bool {
+  every later in 0..=depth {
+    not have_met(history, own, Strand { seat: other, side: :mother }, site, later)
+      and not have_met(history, own, Strand { seat: other, side: :father }, site, later)
+  }
+}
+
+spec fn Walk.may_show(self, partner: Partner, side: Side, site: Site, meeting: Meeting?) -> Bool {
+  (own, other) = (Strand { seat: @villagers[Int(partner)], side }, @villagers[1 - Int(partner)])
+  found = meeting else return is_apart(@history, own, other, site, founding_depth)
+  meets_either(@history, own, other, site, found)
+    and (found.depth <= @depth or is_apart(@history, own, other, site, @depth))
 }
 
 fn Walk.name(self, partner: Partner) -> Str { @history.person(0, @villagers[Int(partner)]).name }
@@ -96,10 +180,33 @@ fn Walk.is_at_cursor(self, meeting: Meeting) -> Bool {
 // A site may be shared with both of the other villager's sets. This prefers the meeting that the
 // visitor is pointing at, and then the one that they reach first.
 fn Walk.meeting_at(self, partner: Partner, side: Side, site: Site) -> Meeting? {
+  claim @may_show(partner, side, site, result)
+
   meetings = @stretches.filter_map(stretch => {
     own_side = if partner is :first { stretch.first } else { stretch.second }
     if own_side == side and stretch.start <= site < stretch.end { stretch.meeting } else { none }
   })
+
+  spec own = Strand { seat: @villagers[Int(partner)], side }
+  spec other = @villagers[1 - Int(partner)]
+  prove every place in meetings { meets_either(@history, own, other, site, place) }
+  prove every theirs: Side, depth: Depth {
+    if have_met(@history, own, Strand { seat: other, side: theirs }, site, depth) {
+      any place in meetings { place.depth <= depth }
+    }
+  } by {
+    spec (of_first, of_second) = if partner is :first { (side, theirs) } else { (theirs, side) }
+    prove ever_meet(
+      @history,
+      Strand { seat: @villagers[0], side: of_first },
+      Strand { seat: @villagers[1], side: of_second },
+      site,
+    )
+    prove @stretches.count(stretch => covers(stretch, of_first, of_second, site)) == 1
+    prove any stretch in @stretches {
+      covers(stretch, of_first, of_second, site) and stretch.meeting.depth <= depth
+    }
+  }
 
   meetings.min_by(meeting => (not @is_at_cursor(meeting), meeting.depth))
 }
@@ -116,6 +223,14 @@ fn Walk.label(self, meeting: Meeting?) -> Text {
 }
 
 fn Walk.strip(self, partner: Partner, side: Side) -> Strip {
+  claim is_true_strip(
+    @history,
+    Strand { seat: @villagers[Int(partner)], side },
+    @villagers[1 - Int(partner)],
+    @depth,
+    result,
+  )
+
   meetings = List.filled_by(site_count, site => @meeting_at(partner, side, site))
   bands = pieces.cut(meetings).map(piece => Band {
     start: piece.start,
