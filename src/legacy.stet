@@ -19,6 +19,12 @@ pub fn inherited(history: Village, founder: Seat, depth: Depth, strand: Strand) 
   })
 }
 
+pub spec fn has_piece(history: Village, founder: Seat, depth: Depth, seat: Seat) -> Bool {
+  any side: Side, site: Site {
+    true_origin(history, depth, Strand { seat, side }, site, founding_depth).seat == founder
+  }
+}
+
 // Whether anyone in this generation has a copy of one site of a founder's strand.
 pub fn survives(history: Village, original: Strand, site: Site, depth: Depth) -> Bool {
   claim result == is_carried(history, original, site, depth)
@@ -38,7 +44,7 @@ spec fn carries(history: Village, original: Strand, site: Site, depth: Depth, se
     or true_origin(history, depth, Strand { seat, side: :father }, site, founding_depth) == original
 }
 
-spec fn is_carried(history: Village, original: Strand, site: Site, depth: Depth) -> Bool {
+pub spec fn is_carried(history: Village, original: Strand, site: Site, depth: Depth) -> Bool {
   any seat in 0..population { carries(history, original, site, depth, seat) }
 }
 

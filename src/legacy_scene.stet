@@ -1,10 +1,11 @@
 // The scenes of a walk forward from one founder.
-import ./genome { Side, site_count }
-import ./legacy
+import ./genome { Side, Site, site_count }
+import ./legacy { has_piece, is_carried }
 import ./pieces
-import ./scene { Band, Card, Scene, Strip }
+import ./scene { Band, Card, Paint, Scene, Strip }
 import ./village {
-  BySeat, Depth, Person, Seat, Strand, Village, birth_year, founding_depth, population,
+  BySeat, Depth, Person, Seat, Strand, Village, birth_year, founding_depth, population, true_lines,
+  true_origin,
 }
 import ./words
 
@@ -12,6 +13,24 @@ import ./words
 type Fate = vanished | with_others | at_cursor
 
 pub fn build(history: Village, founder: Seat, depth: Depth, cursor: Seat) -> Scene {
+  claim every seat: Seat {
+    is_true_card(history, founder, depth, seat, result.cards[seat])
+  }
+
+  // Each site of the two strips is in one band, which has ink if anyone still carries that site.
+  claim result.strips.size == 2
+  claim every side: Side, site: Site {
+    result.strips[Int(side)].bands.count(band => band.start <= site < band.end) == 1
+  }
+
+  claim every side: Side {
+    every band in result.strips[Int(side)].bands {
+      every site in band.start..band.end {
+        (band.ink is not none) == is_carried(history, Strand { seat: founder, side }, site, depth)
+      }
+    }
+  }
+
   person = history.person(founding_depth, founder)
   is_picking = depth == founding_depth
   cards = descendant_cards(history, founder, depth)
@@ -35,23 +54,93 @@ pub fn build(history: Village, founder: Seat, depth: Depth, cursor: Seat) -> Sce
   }
 }
 
+// A descendant is gray when they hold no piece of the founder, and nobody else is.
+spec fn is_true_card(
+  history: Village,
+  founder: Seat,
+  depth: Depth,
+  seat: Seat,
+  card: Card,
+) -> Bool {
+  card.lines == true_lines(history, depth, seat, founding_depth, founder)
+    and (card.standing is :colored) == has_piece(history, founder, depth, seat)
+    and (card.standing is :gray)
+      == (card.lines > 0 and not has_piece(history, founder, depth, seat))
+    and is_true_paint(history, founder, depth, seat, card.paint)
+}
+
+// What came from the founder has the color of the set that it came from, and nothing else has ink.
+spec fn is_true_paint(
+  history: Village,
+  founder: Seat,
+  depth: Depth,
+  seat: Seat,
+  paint: Paint,
+) -> Bool {
+  every side: Side, site: Site {
+    origin = true_origin(history, depth, Strand { seat, side }, site, founding_depth)
+    if origin.seat == founder {
+      paint.at(side, site) == :rainbow(origin.side)
+    } else {
+      paint.at(side, site) is none
+    }
+  }
+}
+
 fn descendant_cards(history: Village, founder: Seat, depth: Depth) -> BySeat<Card> {
+  claim every seat: Seat { is_true_card(history, founder, depth, seat, result[seat]) }
+
   var cards = scene.blank_cards(history, depth, is_picking: depth == founding_depth)
   lines = history.lines(depth, founding_depth, founder)
+  spec blank = cards
   for seat in 0..population {
-    if lines[seat] == 0 { continue }
-    edit card = cards[seat]
-    for side in Side.all {
-      for site, original in legacy.inherited(history, founder, depth, Strand { seat, side }) {
-        if original is some(set) { card.paint.put(side, site, :rainbow(set)) }
-      }
+    invariant cards.size == population
+    invariant every other in 0..seat { is_true_card(history, founder, depth, other, cards[other]) }
+    invariant every other in seat..population { cards[other] == blank[other] }
+
+    prove every side: Side, site: Site {
+      true_lines(
+        history,
+        depth,
+        seat,
+        founding_depth,
+        true_origin(history, depth, Strand { seat, side }, site, founding_depth).seat,
+      ) > 0
+    } by {
+      village.origin_is_an_ancestor(history, depth, Strand { seat, side }, site, founding_depth)
     }
 
+    if lines[seat] == 0 { continue }
+    edit card = cards[seat]
+    card.paint = paint_of(history, founder, depth, seat)
     card.lines = lines[seat]
     card.standing = if card.paint.inked_sites() > 0 { :colored } else { :gray }
   }
 
   cards
+}
+
+fn paint_of(history: Village, founder: Seat, depth: Depth, seat: Seat) -> Paint {
+  claim is_true_paint(history, founder, depth, seat, result)
+
+  var paint = Paint {}
+  for side in Side.all {
+    originals = legacy.inherited(history, founder, depth, Strand { seat, side })
+    spec before = paint
+    for site, original in originals {
+      invariant every own: Side, other: Site {
+        if own == side and other < site and originals[other] is some(set) {
+          paint.at(own, other) == :rainbow(set)
+        } else {
+          paint.at(own, other) == before.at(own, other)
+        }
+      }
+
+      if original is some(set) { paint.put(side, site, :rainbow(set)) }
+    }
+  }
+
+  paint
 }
 
 fn fates_of(history: Village, original: Strand, depth: Depth, at_cursor: Card) -> List<Fate> {

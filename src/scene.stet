@@ -21,7 +21,15 @@ pub fn Paint.at(self, side: Side, site: Site) -> Ink? { @sets[Int(side)][site] }
 
 pub fn Paint.put(edit self, side: Side, site: Site, ink: Ink) { @sets[Int(side)][site] = ink }
 
-pub fn Paint.inked_sites(self) -> Size { @sets.sum(set => set.count(ink => ink is not none)) }
+pub fn Paint.inked_sites(self) -> Size {
+  claim (result > 0) == any side: Side, site: Site { @at(side, site) is not none }
+
+  prove every site: Site {
+    @at(:mother, site) == @sets[0][site] and @at(:father, site) == @sets[1][site]
+  }
+
+  @sets.sum(set => set.count(ink => ink is not none))
+}
 
 // A candidate is waiting to be picked, and an outsider has no part in the story. Someone who's gray
 // is family, but holds none of its pieces.
