@@ -55,3 +55,19 @@ pub proof fn vanished_never_returns(history: Village, original: Strand, site: Si
     not survives(history, original, site, depth - 1)
   }
 }
+
+// And so it's missing from all the later ones.
+pub proof fn vanished_for_good(
+  history: Village,
+  original: Strand,
+  site: Site,
+  depth: Depth,
+  later: Depth,
+) {
+  require later <= depth
+  claim if not is_carried(history, original, site, depth) {
+    not is_carried(history, original, site, later)
+  }
+
+  if later < depth { vanished_for_good(history, original, site, depth - 1, later) }
+}

@@ -1,4 +1,6 @@
 // The scenes of a walk forward from one founder.
+import ./ancestry
+import ./ancestry_scene
 import ./genome { Side, Site, site_count }
 import ./legacy { has_piece, is_carried }
 import ./pieces
@@ -209,4 +211,22 @@ fn detail(history: Village, founder: Person, depth: Depth, cursor: Seat, card: C
       "{words.percent(sites)} of {card.name}'s chromosomes came from {founder.name}."
     },
   ]
+}
+
+// A visitor who walks back from a villager and one who walks forward from a founder are told the
+// same about those two people.
+pub proof fn both_walks_agree(
+  history: Village,
+  villager: Seat,
+  founder: Seat,
+  cursors: (Seat, Seat),
+) {
+  spec back = ancestry_scene.build(history, villager, founding_depth, cursors.0).cards[founder]
+  spec forward = build(history, founder, 0, cursors.1).cards[villager]
+  claim (back.standing is :gray) == (forward.standing is :gray)
+  claim (back.standing is :colored) == (forward.standing is :colored)
+  claim back.lines == forward.lines
+
+  prove ancestry.has_inherited(history, villager, founding_depth, founder)
+    == has_piece(history, founder, 0, villager)
 }
