@@ -1,7 +1,7 @@
 // Walks one of today's villagers back to an earlier generation.
 import ./genome { Side, Site, site_count }
 import ./pieces { Piece }
-import ./village { Depth, Seat, Strand, Village, population, true_lines, true_origin }
+import ./village { Depth, LineCount, Seat, Strand, Village, population, true_lines, true_origin }
 
 // The villager's two sets of chromosomes, cut up by the strand that carried each piece.
 pub data Trace { from_mother: List<Piece<Strand>>, from_father: List<Piece<Strand>> }
@@ -40,7 +40,7 @@ fn trace_strand(history: Village, strand: Strand, depth: Depth) -> List<Piece<St
 
 // One person, however many `lines` lead to them. `sites` is how much of the villager they passed
 // down.
-pub data Ancestor { seat: Seat, lines: Size, sites: Size }
+pub data Ancestor { seat: Seat, lines: LineCount, sites: Size }
 
 pub fn Ancestor.left_no_trace(self) -> Bool { @sites == 0 }
 

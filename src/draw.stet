@@ -3,7 +3,7 @@ import extra/tui { Frame, Style }
 import ./draw_strips
 import ./flight { Flight }
 import ./genome { Side, Site, site_count }
-import ./layout { Layout }
+import ./layout { Layout, Position }
 import ./palette
 import ./pixels { Pixels }
 import ./scene { Card, Ink, Paint, Scene }
@@ -105,7 +105,13 @@ fn paint_flight(edit picture: Pixels, layout: Layout, flight: Flight) {
 
 // Several sites share a column, which is colored if any of them is. So no piece is too small to
 // see.
-fn paint_site(edit picture: Pixels, layout: Layout, corner: (Int, Int), site: Site, ink: Ink) {
+fn paint_site(
+  edit picture: Pixels,
+  layout: Layout,
+  corner: (Position, Position),
+  site: Site,
+  ink: Ink,
+) {
   color = palette.color(ink, site)
   for y in 0..layout.strand_height() {
     picture.put(corner.0 + layout.card_column(site), corner.1 + y, color, layer(ink))

@@ -32,6 +32,9 @@ fn draw_band(edit frame: Frame, layout: Layout, row: Int, band: Band, is_faded: 
 
 // A band begins with a crack, has its label if that fits, and is dotted if it's selected.
 fn band_text(band: Band, width: Int) -> Text {
+  require width >= 1
+  claim result.char_count() == width
+
   if band.ink is none { return "·".repeat(width) }
 
   fill = if band.is_selected { "•" } else { " " }

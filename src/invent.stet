@@ -60,7 +60,11 @@ fn marry(people: BySeat<Person>, births: BySeat<Birth>?, edit rng: Rng) -> List<
 
   loop {
     rng.shuffle(edit men)
-    couples = List.filled_by(women.size, at => Couple { wife: women[at], husband: men[at] })
+    couples = List.filled_by(women.size, at => Couple {
+      wife: women[at],
+      husband: men.get(at) else panic("half are men"),
+    })
+
     known = births else return couples
     if couples.all(
       couple => known[couple.wife].mother.parent != known[couple.husband].mother.parent
@@ -75,7 +79,8 @@ fn have_children(couples: [Couple], edit rng: Rng) -> BySeat<Birth> {
   tickets = List.filled_by(couples.size * max_children, ticket => ticket / max_children)
   drawn = rng.sample(tickets, population).sorted()
   List.filled_by(population, seat => {
-    couple = couples[drawn[seat]]
+    family = drawn.get(seat) else panic("there are enough couples to fill a generation")
+    couple = couples[family]
     Birth {
       mother: Inheritance { parent: couple.wife, shuffle: genome.shuffle(edit rng) },
       father: Inheritance { parent: couple.husband, shuffle: genome.shuffle(edit rng) },

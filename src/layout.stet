@@ -13,16 +13,22 @@ const strip_title_width = 14
 const chromosome_gap = 2
 const card_rows = population / seats_per_row
 
+// A column or a half row. Any window is far smaller than this, so adding to one can't overflow.
+pub type Position = Int where 0 <= it <= 1 << 60
+
+pub type Width = Int where min_columns - 2 <= it <= max_width
+pub type CardHeight = Int where 2 <= it <= 4
+
 pub data Layout {
-  left: Int,
-  width: Int,
-  title_row: Int,
-  strips_row: Int,
-  summary_row: Int,
-  cards_row: Int,
-  detail_row: Int,
-  keys_row: Int,
-  card_height: Int,
+  left: Size,
+  width: Width,
+  title_row: Size,
+  strips_row: Size,
+  summary_row: Size,
+  cards_row: Size,
+  detail_row: Size,
+  keys_row: Size,
+  card_height: CardHeight,
 }
 
 // Returns none if the window is too small.
@@ -69,7 +75,7 @@ pub fn Layout.strand_height(self) -> Int {
 }
 
 // Returns the column and the half row at which a set of chromosomes starts on its owner's card.
-pub fn Layout.strand_corner(self, strand: Strand) -> (Int, Int) {
+pub fn Layout.strand_corner(self, strand: Strand) -> (Position, Position) {
   (column, row) = @card_corner(strand.seat)
   (column, 2 * (row + 1) + Int(strand.side) * @strand_height())
 }

@@ -154,6 +154,8 @@ fn fates_of(history: Village, original: Strand, depth: Depth, at_cursor: Card) -
 }
 
 fn strip(side: Side, fates: [Fate], is_picking: Bool) -> Strip {
+  require fates.size == site_count
+
   bands = pieces.cut(fates).map(piece => Band {
     start: piece.start,
     end: piece.end,

@@ -1,6 +1,10 @@
 // ancestors [--village NUMBER]
 //
 // Runs the exhibit on the terminal until the visitor quits.
+
+// No key or window size may break the exhibit, so every index, sum and conversion has to be proved.
+must only panic explicitly
+
 import cli
 import io
 import screen_io { ScreenIo }

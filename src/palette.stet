@@ -57,10 +57,12 @@ fn ink_rgb(ink: Ink, site: Site) -> Rgb {
 // Blends from the first of these colors at the first site to the last at the end.
 fn along(stops: [Rgb; 4], site: Site) -> Rgb {
   stretch = site_count / 3
-  mix(stops[site / stretch], stops[site / stretch + 1], site % stretch, stretch)
+  mix(stops[site / stretch], stops[site / stretch + 1], u8(site % stretch), u8(stretch))
 }
 
-fn mix(from: Rgb, to: Rgb, part: Int, whole: Int) -> Rgb {
+fn mix(from: Rgb, to: Rgb, part: u8, whole: u8) -> Rgb {
+  require part < whole
+
   (
     mix_channel(from.0, to.0, part, whole),
     mix_channel(from.1, to.1, part, whole),
@@ -68,7 +70,9 @@ fn mix(from: Rgb, to: Rgb, part: Int, whole: Int) -> Rgb {
   )
 }
 
-fn mix_channel(from: u8, to: u8, part: Int, whole: Int) -> u8 {
+fn mix_channel(from: u8, to: u8, part: u8, whole: u8) -> u8 {
+  require part < whole
+
   u8(Int(from) + (Int(to) - Int(from)) * part / whole)
 }
 

@@ -53,6 +53,7 @@ pub fn blank_cards(history: Village, depth: Depth, is_picking: Bool) -> BySeat<C
 // cursor.
 // One with no ink has vanished.
 pub data Band { start: Site, end: Size, ink: Ink?, label: Text = "", is_selected: Bool = false }
+  where start < end <= site_count
 
 // One of a picked person's two sets of chromosomes.
 pub data Strip { title: Text, bands: List<Band> }

@@ -106,8 +106,9 @@ fn keys(app: App) -> List<(Str, Str)> {
 }
 
 fn draw_keys(edit frame: Frame, layout: Layout, hints: [(Str, Str)]) {
-  var column = layout.left
+  var column: Int = layout.left
   for (key, action) in hints {
+    if column >= frame.columns { return }
     frame.put(column, layout.keys_row, key, palette.strong)
     column += key.char_count() + 1
     frame.put(column, layout.keys_row, action, palette.muted)

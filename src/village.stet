@@ -86,6 +86,9 @@ pub fn Village.origin(self, from: Depth, strand: Strand, site: Site, to: Depth) 
   carrier
 }
 
+// No more lines can lead to one person than there are places in the top row of a family tree.
+pub type LineCount = Size where it <= 1 << founding_depth
+
 // The number of ways up the family tree from a person at depth `from` to one at depth `to`.
 pub spec fn true_lines(
   village: Village,
@@ -95,6 +98,7 @@ pub spec fn true_lines(
   ancestor: Seat,
 ) -> Int {
   claim result >= 0
+  claim result <= 1 << max(to - from, 0)
 
   if to <= from {
     return if person == ancestor { 1 } else { 0 }

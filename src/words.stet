@@ -32,10 +32,11 @@ table parent(sex: Sex) -> Str {
   :male   => "father"
 }
 
-// Extends a word such as "mother" or "son" over this many generations.
-fn removed(relation: Str, steps: Int) -> Text {
-  require steps >= 1
+// The number of generations between someone and their ancestor.
+pub type Steps = Int where it >= 1
 
+// Extends a word such as "mother" or "son" over this many generations.
+fn removed(relation: Str, steps: Steps) -> Text {
   match steps {
     1 => relation
     2 => "grand{relation}"
@@ -46,9 +47,9 @@ fn removed(relation: Str, steps: Int) -> Text {
   }
 }
 
-pub fn forebear(sex: Sex, steps: Int) -> Text { removed(parent(sex), steps) }
+pub fn forebear(sex: Sex, steps: Steps) -> Text { removed(parent(sex), steps) }
 
-pub fn offspring(sex: Sex, steps: Int) -> Text { removed(child(sex), steps) }
+pub fn offspring(sex: Sex, steps: Steps) -> Text { removed(child(sex), steps) }
 
 pub fn generations(count: Int) -> Text { count.with_noun("generation", "generations") }
 
