@@ -117,6 +117,8 @@ pub proof fn givers_are_ancestors(history: Village, villager: Seat, depth: Depth
       )
   } by {
     village.origin_is_an_ancestor(history, 0, Strand { seat: villager, side: :mother }, site, depth)
+
+    // The same goes for the father's side.
     village.origin_is_an_ancestor(history, 0, Strand { seat: villager, side: :father }, site, depth)
   }
 }

@@ -67,6 +67,7 @@ pub fn build(history: Village, villager: Seat, depth: Depth, cursor: Seat) -> Sc
     cards[ancestor.seat].lines = ancestor.lines
   }
 
+  // The cards start blank, and the pieces say just where each site came from.
   prove every seat: Seat, side: Side, site: Site { cards[seat].paint.at(side, site) is none }
   prove every own: Side, strand: Strand, site: Site {
     has_piece(traced.pieces(own), strand, site)
@@ -110,16 +111,7 @@ fn paint_pieces(edit cards: BySeat<Card>, pieces: [Piece<Strand>], ink: Ink) {
       }
   }
 
-  for at, piece in pieces {
-    invariant every seat: Seat, side: Side, site: Site {
-      cards[seat].paint.at(side, site)
-        == if has_piece(pieces[..at], Strand { seat, side }, site) {
-          ink
-        } else {
-          (old cards)[seat].paint.at(side, site)
-        }
-    }
-
+  for piece in pieces {
     spec before = cards
     for site in piece.start..piece.end {
       invariant every seat: Seat, side: Side, other: Site {

@@ -222,13 +222,6 @@ pub proof fn stretches_end_in_meeting_places(
       ends_in(stretches, depth, seat)
     }
   } by {
-    prove ever_meet(
-      history,
-      Strand { seat: first, side: own },
-      Strand { seat: second, side: theirs },
-      site,
-    )
     prove stretches.count(stretch => covers(stretch, own, theirs, site)) == 1
-    prove any stretch in stretches { covers(stretch, own, theirs, site) }
   }
 }

@@ -158,6 +158,7 @@ spec fn is_apart(history: Village, own: Strand, other: Seat, site: Site, depth: 
   }
 }
 
+// A strip may show any true meeting of a site, but not a future one if the site has already met.
 spec fn Walk.may_show(self, partner: Partner, side: Side, site: Site, meeting: Meeting?) -> Bool {
   (own, other) = (Strand { seat: @villagers[Int(partner)], side }, @villagers[1 - Int(partner)])
   found = meeting else return is_apart(@history, own, other, site, founding_depth)
@@ -187,9 +188,9 @@ fn Walk.meeting_at(self, partner: Partner, side: Side, site: Site) -> Meeting? {
     if own_side == side and stretch.start <= site < stretch.end { stretch.meeting } else { none }
   })
 
+  // No meeting of this site is missing from that list.
   spec own = Strand { seat: @villagers[Int(partner)], side }
   spec other = @villagers[1 - Int(partner)]
-  prove every place in meetings { meets_either(@history, own, other, site, place) }
   prove every theirs: Side, depth: Depth {
     if have_met(@history, own, Strand { seat: other, side: theirs }, site, depth) {
       any place in meetings { place.depth <= depth }
@@ -203,9 +204,6 @@ fn Walk.meeting_at(self, partner: Partner, side: Side, site: Site) -> Meeting? {
       site,
     )
     prove @stretches.count(stretch => covers(stretch, of_first, of_second, site)) == 1
-    prove any stretch in @stretches {
-      covers(stretch, of_first, of_second, site) and stretch.meeting.depth <= depth
-    }
   }
 
   meetings.min_by(meeting => (not @is_at_cursor(meeting), meeting.depth))
@@ -267,6 +265,7 @@ fn Walk.cards(self) -> BySeat<Card> {
   }
 
   for at, stretch in @stretches {
+    // The stars so far are for the stretches so far.
     invariant every seat: Seat {
       cards[seat].is_starred == ends_in(@stretches[..at], @depth, seat)
     }
@@ -287,14 +286,7 @@ fn add_family(edit cards: BySeat<Card>, ancestors: [Ancestor]) {
       and cards[seat].is_starred == (old cards)[seat].is_starred
   }
 
-  for at, ancestor in ancestors {
-    invariant every seat: Seat {
-      (cards[seat].standing is :colored)
-          == ((old cards)[seat].standing is :colored or is_giver(ancestors[..at], seat))
-        and (cards[seat].standing is :colored | :gray)
-          == ((old cards)[seat].standing is :colored | :gray or is_listed(ancestors[..at], seat))
-    }
-
+  for ancestor in ancestors {
     edit card = cards[ancestor.seat]
     if not ancestor.left_no_trace() {
       card.standing = :colored

@@ -94,12 +94,11 @@ fn descendant_cards(history: Village, founder: Seat, depth: Depth) -> BySeat<Car
 
   var cards = scene.blank_cards(history, depth, is_picking: depth == founding_depth)
   lines = history.lines(depth, founding_depth, founder)
-  spec blank = cards
   for seat in 0..population {
-    invariant cards.size == population
+    // The cards so far are finished.
     invariant every other in 0..seat { is_true_card(history, founder, depth, other, cards[other]) }
-    invariant every other in seat..population { cards[other] == blank[other] }
 
+    // Only a descendant can hold a piece, so the others' cards are right as they are.
     prove every side: Side, site: Site {
       true_lines(
         history,

@@ -24,10 +24,6 @@ pub fn Paint.put(edit self, side: Side, site: Site, ink: Ink) { @sets[Int(side)]
 pub fn Paint.inked_sites(self) -> Size {
   claim (result > 0) == any side: Side, site: Site { @at(side, site) is not none }
 
-  prove every site: Site {
-    @at(:mother, site) == @sets[0][site] and @at(:father, site) == @sets[1][site]
-  }
-
   @sets.sum(set => set.count(ink => ink is not none))
 }
 
