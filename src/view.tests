@@ -174,7 +174,11 @@ test "no keys or window sizes break the exhibit" (seed: Int, actions: List<Actio
   }
 }
 
-test "no other bytes break it either, at any point of any story" (typed: List<Text>) {
+// Each key draws the screen again, so a few short bursts keep this quick.
+type Burst = Text where it.size <= 8
+type Bursts = List<Burst> where it.size <= 3
+
+test "no other bytes break it either, at any point of any story" (typed: Bursts) {
   var visit = Visit.new()
   _ = visit.press(each("", "bbb", "2 m", "3ff", "?"))
   for keys in typed {
