@@ -83,6 +83,15 @@ test "the timeline marks the generation on show" {
   expect visit.press("bbbf").text().contains("1925 [1950] 1975")
 }
 
+test "only the story on show has its tab highlighted" {
+  var visit = Visit.new()
+  (key, title) = each(("1", "One villager"), ("2", "Two villagers"), ("3", "A founder"))
+  highlighted = ui.highlighted_text(visit.press(key))
+  for story in Story.all {
+    expect highlighted.contains(story.title) == (story.title == title)
+  }
+}
+
 test "pieces fly for under a second, and only then does anyone go gray" {
   var visit = Visit.new()
   _ = visit.press("bbbbb")
@@ -120,7 +129,7 @@ test "Space walks forward from a founder as far as today" {
 
 test "the help names the village, and the key that closes it does nothing else" {
   var visit = Visit.new()
-  expect visit.press("?").text().contains("Otterford is village 1.")
+  expect visit.press(each("?", "h", "H")).text().contains("Otterford is village 1.")
   expect visit.press(each(" ", "b", "z", "?", "\x1b")).text().contains("[2000]")
 }
 
@@ -188,6 +197,7 @@ test "no other bytes break it either, at any point of any story" (typed: Bursts)
 
 table Press | bytes: Str {
   go_on     | " "
+  enter     | "\r"
   back      | "b"
   forward   | "f"
   left      | "\x1b[D"
@@ -198,6 +208,7 @@ table Press | bytes: Str {
   one       | "1"
   two       | "2"
   founder   | "3"
+  tab       | "\t"
 }
 
 // What the visitor has asked to see, going by the keys in README.md.
@@ -212,6 +223,7 @@ fn Request.press(edit self, press: Press) {
   match press {
     :go_on if awaits_first => (@first, @picked) = (@picked, (@picked + 6) % 36)
     :go_on => @press(if @story is :legacy { :forward } else { :back })
+    :enter => @press(:go_on)
     :back => if not awaits_first { @depth = min(@depth + 1, 12) }
     :forward => @depth = max(@depth - 1, 0)
     :left => @choose(35)
@@ -222,6 +234,11 @@ fn Request.press(edit self, press: Press) {
     :one => @begin(:ancestors)
     :two => @begin(:relatives)
     :founder => @begin(:legacy)
+    :tab => @begin(match @story {
+      :ancestors => :relatives
+      :relatives => :legacy
+      :legacy => :ancestors
+    })
   }
 }
 
@@ -277,12 +294,13 @@ test "each story follows its pick while the visitor looks around, and steps both
     :go_on,
     :up,
     :go_on,
-    :go_on,
+    :enter,
     :right,
     :down,
     :back,
     :forward,
     :again,
+    :tab,
     :one,
   ])
 }
