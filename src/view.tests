@@ -119,6 +119,15 @@ test "two villagers are compared, and m shows where a stretch meets" {
   expect visit.press("\x1b").text().contains("Pick the first")
 }
 
+test "a stretch that met in one Dario isn't labeled as if it came from his gray namesake" {
+  var visit = Visit.new(4)
+  expect visit.press("2 bbb").text().contains("Dario ★")
+
+  frame = visit.press("bb")
+  expect visit.app.scene().cards.any(card => card.name == "Dario" and card.standing is :gray)
+  expect not frame.text().contains("▏Dario")
+}
+
 test "Space walks forward from a founder as far as today" {
   var visit = Visit.new()
   expect visit.press(each("3", "\t\t")).text().contains("founded Otterford")
