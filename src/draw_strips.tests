@@ -1,4 +1,7 @@
 import ./app { Story }
+import ./genome { Side }
+import ./invent
+import ./model
 import ./screen { Sample, Screen, Window }
 
 fn text(label: Str, is_selected: Bool, width: Int) -> Text {
@@ -56,5 +59,29 @@ test "a strip is three unbroken chromosomes, with a crack for each piece" (
     cracks = row.count(cell => cell.glyph == '▏')
     dotted = strip.bands.count(band => band.is_selected and band.end - band.start == 1)
     expect strip.bands.size - dotted <= cracks <= strip.bands.size
+  }
+}
+
+// Names recur, so a visitor takes one to mean the card on show, unless a year is written with it.
+test "a name on a strip leads to someone who really carried that piece" (
+  sample: Sample,
+  window: Window,
+) {
+  shown = sample.scene(each(Story.ancestors, :relatives))
+  seen = window.show(shown, sample.cursor)
+  history = invent.village(sample.seed)
+  for line, strip in shown.strips {
+    (villager, side) = ((sample.picked + line / 2) % 36, Side.all[line % 2])
+    row = seen.find_line(shown.caption) + 1 + line
+    for band in strip.bands {
+      from = seen.layout.strip_columns(band.start).0
+      to = seen.layout.strip_columns(band.end - 1).1
+      written = seen.text(row, from, to).replace("▏", "").replace("•", "")
+      name = written.words().first_where(word => word.to_int() is none) else continue
+      year = written.words().filter_map(word => word.to_int()).first()
+      depth = year.map(born => (2000 - born) / 25) else sample.depth
+      carriers = model.copy_down(history, depth, 0)[villager].on(side)[band.start..band.end]
+      expect carriers.all(carrier => history.people[depth][carrier.seat].name == name)
+    }
   }
 }
