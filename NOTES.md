@@ -21,7 +21,7 @@
 - A card is too narrow for a column per site, so a column is colored if any of its sites is. The strips show every site.
 - People outside the family are dim names with no card. Only family can be gray, and they turn gray once a step's pieces have landed.
 - With two villagers, an ancestor is gray only if neither has a piece of theirs. A villager can't be compared with themselves.
-- A shared stretch with room for a label shows the birth year of the ancestor where it will meet, and afterward their name.
+- A shared stretch with room for a label shows the birth year of the ancestor where it will meet. In that ancestor's generation it shows their name. Further back it shows both, or just the year if it's narrow, so a name alone always means a card on show.
 - A site can be shared with both of the other villager's sets. Its strip then shows the meeting in the person at the cursor, or else the more recent of the two.
 - What "can still be found" of a founder is the share of their sites that anyone in the generation on show has, however many have it.
 - Names recur across generations, but never within one, between parent and child, or for a founder or someone alive today.

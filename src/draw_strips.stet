@@ -40,6 +40,13 @@ fn band_text(band: Band, width: Int) -> Text {
   fill = if band.is_selected { "•" } else { " " }
   if width == 1 and band.is_selected { return fill }
 
-  label = if band.label.char_count() < width { band.label[..] } else { "" }
+  label = shorten(band.label, width - 1)
   "▏{label}{fill.repeat(width - 1 - label.char_count())}"
+}
+
+// Returns all of a label, or else its first word, or else nothing.
+fn shorten(label: Str, room: Int) -> Str {
+  if label.char_count() <= room { return label }
+  (first_word, _) = label.cut(' ')
+  if first_word.char_count() <= room { first_word } else { "" }
 }

@@ -14,6 +14,10 @@ expect text("Ada", true, 4) == "▏Ada"
 expect text("Ada", true, 3) == "▏••"
 expect text("Ada", true, 1) == "•"
 expect text("Ada", false, 1) == "▏"
+expect text("1925 Ada", false, 9) == "▏1925 Ada"
+expect text("1925 Ada", false, 8) == "▏1925   "
+expect text("1925 Ada", false, 5) == "▏1925"
+expect text("1925 Ada", false, 4) == "▏   "
 expect band_text(Band { start: 0, end: 1, ink: none }, 3) == "···"
 
 fn expect_strips(seen: Screen, shown: Scene) {

@@ -130,13 +130,19 @@ spec fn is_true_band(
     some(:met) => any place: Meeting {
       place.depth <= depth
         and meets_either(history, own, other, site, place)
-        and band.label == history.people[place.depth][place.strand.seat].name
+        and identifies(history, depth, band.label, place)
     }
     some(:shared(_)) => is_apart(history, own, other, site, depth)
       and not is_apart(history, own, other, site, founding_depth)
     some(:unshared(_)) => is_apart(history, own, other, site, founding_depth)
     else => false
   }
+}
+
+// A name alone means someone in the generation on show. Anyone else needs their year of birth too.
+spec fn identifies(history: Village, depth: Depth, label: Str, place: Meeting) -> Bool {
+  name = history.people[place.depth][place.strand.seat].name
+  (place.depth == depth and label == name) or label == "{birth_year(place.depth)} {name}"
 }
 
 spec fn meets_either(
@@ -214,10 +220,14 @@ fn Walk.ink(self, partner: Partner, meeting: Meeting?) -> Ink {
   if found.depth <= @depth { :met } else { :shared(partner) }
 }
 
+// Names recur, so a name stands alone only if its owner's card is on show. The year comes first
+// because that's what a narrow band keeps.
 fn Walk.label(self, meeting: Meeting?) -> Text {
   found = meeting else return ""
-  if found.depth > @depth { return "{birth_year(found.depth)}" }
-  @history.person(found.depth, found.strand.seat).name
+  year = birth_year(found.depth)
+  if found.depth > @depth { return "{year}" }
+  name = @history.person(found.depth, found.strand.seat).name
+  if found.depth == @depth { name } else { "{year} {name}" }
 }
 
 fn Walk.strip(self, partner: Partner, side: Side) -> Strip {

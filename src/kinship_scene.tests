@@ -122,7 +122,8 @@ fn Pair.expect_strips(self, depth: Depth, cursor: Seat) {
         expect band.label == match pointed else meetings.min_by(each => each.depth) {
           none => ""
           some(ahead) if ahead.depth > depth => "{2000 - 25 * ahead.depth}"
-          some(met) => @history.people[met.depth][met.strand.seat].name
+          some(here) if here.depth == depth => @history.people[depth][here.strand.seat].name
+          some(met) => "{2000 - 25 * met.depth} {@history.people[met.depth][met.strand.seat].name}"
         }
       }
     }
