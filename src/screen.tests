@@ -1,5 +1,6 @@
 // Reads a frame back cell by cell, as a visitor would see it.
-import extra/tui { Frame, Style }
+import colors { ColorSupport }
+import extra/tui { Color, Frame, Style }
 import ./ancestry_scene
 import ./app { Story }
 import ./draw
@@ -44,6 +45,14 @@ pub fn Screen.find_line(self, start: Str) -> Int {
   }
 
   panic("no line starts with {start}")
+}
+
+// The color that fills a blank cell of this style, on a terminal that may have few to choose from.
+pub fn fill_on(terminal: ColorSupport, style: Style) -> Color {
+  var pane = tui.Pane.new(1, 1, 0)
+  _ = pane.push(tui.format_runs([tui.Run { text: "x", style }], terminal).bytes)
+  shown = pane.row(0)[0].style
+  if shown.reverse { shown.color } else { shown.background }
 }
 
 // These ranges reach past the sizes at which the layout stops growing.

@@ -1,5 +1,6 @@
 // A Session runs the view with no terminal.
 import ./ancestry_scene
+import ./genome
 import ./invent
 import ./kinship_scene
 import ./legacy_scene
@@ -126,6 +127,28 @@ test "a stretch that met in one Dario isn't labeled as if it came from his gray 
   frame = visit.press("bb")
   expect visit.app.scene().cards.any(card => card.name == "Dario" and card.standing is :gray)
   expect not frame.text().contains("▏Dario")
+}
+
+// The style of one site on one of two villagers' four strips.
+fn Screen.strip_style(self, line: Int, site: genome.Site) -> tui.Style {
+  @rows[@layout.strips_row + 1 + line][@layout.strip_columns(site).0].style
+}
+
+test "at a meeting, 16 colors still tell a shared stretch from an unshared one" {
+  var visit = Visit.new()
+  seen = Screen.of(visit.press("2 mmm"))
+  bands = visit.app.scene().strips[0].bands
+  expect bands[0].ink == :unshared(:first) and bands[1].ink == :shared(:first)
+  expect screen.fill_on(:ansi16, seen.strip_style(0, bands[0].start))
+    != screen.fill_on(:ansi16, seen.strip_style(0, bands[1].start))
+}
+
+test "at a meeting, 256 colors don't turn the second villager gray" {
+  var visit = Visit.new()
+  seen = Screen.of(visit.press("2 mmm"))
+  expect visit.app.scene().strips[2].bands[0].ink == :unshared(:second)
+  expect screen.fill_on(:ansi256, seen.strip_style(2, 0))
+    != screen.fill_on(:ansi256, palette.no_trace)
 }
 
 test "Space walks forward from a founder as far as today" {
