@@ -1,3 +1,6 @@
+import colors { ColorSupport }
+import ./screen
+
 const inks: List<Ink> = [
   :rainbow(:mother),
   :rainbow(:father),
@@ -26,5 +29,38 @@ test "a piece has the same color on a strip as on a card" {
       style = band(ink, site, is_faded: false)
       expect (if style.reverse { style.color } else { style.background }) == color(ink, site)
     }
+  }
+}
+
+const terminals: List<ColorSupport> = [:ansi16, :ansi256, :true_color]
+
+fn shown_on(terminal: ColorSupport, background: Color) -> Color {
+  screen.fill_on(terminal, Style { background })
+}
+
+// How an ink can look: on a card, and on a strip, whether or not another band is selected.
+fn looks_on(terminal: ColorSupport, ink: Ink, site: Site) -> List<Color> {
+  [
+    shown_on(terminal, color(ink, site)),
+    screen.fill_on(terminal, band(ink, site, is_faded: false)),
+    screen.fill_on(terminal, band(ink, site, is_faded: true)),
+  ]
+}
+
+test "on any color terminal, a piece never looks gray or missing" {
+  (terminal, ink) = (each(terminals), each(inks))
+  for site in 0..site_count {
+    looks = looks_on(terminal, ink, site)
+    expect not looks.has(shown_on(terminal, no_trace.background))
+    expect not looks.has(shown_on(terminal, page))
+    expect shown_on(terminal, color(ink, site)) != shown_on(terminal, empty(site))
+  }
+}
+
+test "on any color terminal, no ink can be taken for another in the same story" {
+  (terminal, one, other) = (each(terminals), each(inks), each(inks))
+  if one == other or (one is :rainbow(_)) != (other is :rainbow(_)) { return }
+  for site in 0..site_count {
+    expect looks_on(terminal, one, site).all(look => not looks_on(terminal, other, site).has(look))
   }
 }
