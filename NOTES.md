@@ -22,6 +22,7 @@
 - People outside the family are dim names with no card. Only family can be gray, and they turn gray once a step's pieces have landed.
 - With two villagers, an ancestor is gray only if neither has a piece of theirs. A villager can't be compared with themselves.
 - A shared stretch with room for a label shows the birth year of the ancestor where it will meet. In that ancestor's generation it shows their name. Further back it shows both, or just the year if it's narrow, so a name alone always means a card on show.
+- While some bands are dotted, the others fade, except for two villagers' bright and dull ones.
 - A site can be shared with both of the other villager's sets. Its strip then shows the meeting in the person at the cursor, or else the more recent of the two.
 - What "can still be found" of a founder is the share of their sites that anyone in the generation on show has, however many have it.
 - Names recur across generations, but never within one, between parent and child, or for a founder or someone alive today.

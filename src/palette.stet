@@ -34,7 +34,10 @@ pub fn color(ink: Ink, site: Site) -> Color { to_color(ink_rgb(ink, site)) }
 // unshared band is then left blank.
 pub fn band(ink: Ink?, site: Site, is_faded: Bool) -> Style {
   bright = ink_rgb(ink else return no_trace, site)
-  shade = if is_faded { mix(bright, page_rgb, 1, 3) } else { bright }
+
+  // Brightness is what tells shared from unshared, so those two never fade.
+  can_fade = ink is some(:rainbow(_) | :met)
+  shade = if is_faded and can_fade { mix(bright, page_rgb, 1, 3) } else { bright }
   if ink is some(:unshared(_)) { return Style { color: page, background: to_color(shade) } }
   Style { color: to_color(shade), background: page, reverse: true }
 }

@@ -17,9 +17,16 @@ test "no ink looks like another, or like a site that has none" {
     colors = inks.map(ink => color(ink, site)) + [page, empty(site), no_trace.background]
     expect colors.all(one => colors.count(other => other == one) == 1)
 
-    styles = inks.flat_map(ink => [band(ink, site, false), band(ink, site, true)].list())
+    styles = inks.map(ink => band(ink, site, false))
+      + inks.filter(ink => ink is :rainbow(_) | :met).map(ink => band(ink, site, true))
       + [band(none, site, false), plain]
     expect styles.all(one => styles.count(other => other == one) == 1)
+  }
+}
+
+test "a bright or dull band stays as it is while another is selected" {
+  for ink in inks.filter(each => each is :shared(_) | :unshared(_)) {
+    for site in 0..site_count { expect band(ink, site, true) == band(ink, site, false) }
   }
 }
 
