@@ -18,7 +18,7 @@ const explanation = """
   """
 
 const keys = [
-  ("←↑↓→", "point at someone, whose pieces are dotted in the strips"),
+  ("←↑↓→", "point at someone to dot their pieces (with two villagers, at a ★)"),
   ("Space", "go on, or use b for back in time and f for forward"),
   ("1 2 3", "follow one villager, two villagers or a founder"),
   ("m", "with two villagers, jump to the next meeting"),

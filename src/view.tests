@@ -165,6 +165,16 @@ test "the help names the village, and the key that closes it does nothing else" 
   expect visit.press(each(" ", "b", "z", "?", "\x1b")).text().contains("[2000]")
 }
 
+test "with two villagers, only pointing at a star dots anything, as the help says" {
+  var visit = Visit.new()
+  expect visit.press("2 m?").text().contains("dot their pieces (with two villagers, at a ★)")
+  _ = visit.press("?")
+  for _ in 0..36 {
+    frame = visit.press(right)
+    expect frame.text().contains("•") == ui.highlighted_text(frame).contains("★")
+  }
+}
+
 test "q quits from the help" {
   var visit = Visit.new()
   _ = visit.press("?q")
