@@ -120,3 +120,21 @@ test "a step back takes off from the children's cards, and lands on the parents'
   while not step.has_landed() { step.advance() }
   expect window.show(parents, 0, step).inked_pixels() == window.show(parents, 0).inked_pixels()
 }
+
+test "a step forward takes off from the parents' cards, and lands on the children's" (
+  sample: Sample,
+  window: Window,
+) {
+  story = each(Story.all)
+  depth = sample.depth % founding_depth
+  children = Sample { ..sample, depth }.scene(story)
+  parents = Sample { ..sample, depth: depth + 1 }.scene(story)
+  var step = Flight.new(invent.village(sample.seed), depth, children, :to_children)
+  leaving = window.show(children, 0, step).inked_pixels()
+  held = window.show(parents, 0).inked_pixels()
+
+  // A founder's pieces that no child gets have nowhere to fly.
+  if story is :legacy { expect held.has_all(leaving) } else { expect leaving == held }
+  while not step.has_landed() { step.advance() }
+  expect window.show(children, 0, step).inked_pixels() == window.show(children, 0).inked_pixels()
+}
