@@ -3,6 +3,8 @@
 ## Open questions
 - The spec doesn't say who can be picked. Here it's anyone alive today for a walk back, and any founder for a walk forward.
 - It doesn't say what "shared" means. Here two villagers share a stretch if both inherited it from the same chromosome of one ancestor, and it "meets" in the latest such ancestor. Founders count as unrelated.
+- Should two villagers' ancestors show a count of lines? Here they don't, since each villager has a different one. The other two stories do.
+- Should a site that's shared with both of the other villager's sets show both meetings? Here it shows one, so the count can say that a stretch is still to meet when none is bright. That's rare: in village 29, pick the first two people and step back six times.
 
 ## Rules that must always hold
 1. However far back I step, the traced pieces cover my villager's chromosomes exactly once, with no gap and no overlap.
@@ -24,6 +26,8 @@
 - A shared stretch with room for a label shows the birth year of the ancestor where it will meet. In that ancestor's generation it shows their name. Further back it shows both, or just the year if it's narrow, so a name alone always means a card on show.
 - While some bands are dotted, the others fade, except for two villagers' bright and dull ones.
 - A site can be shared with both of the other villager's sets. Its strip then shows the meeting in the person at the cursor, or else the more recent of the two.
+- m goes to the next star after the cursor in reading order, then further back, and then around again. So it can leave a generation that has a star before the cursor.
 - What "can still be found" of a founder is the share of their sites that anyone in the generation on show has, however many have it.
 - Names recur across generations, but never within one, between parent and child, or for a founder or someone alive today.
+- With no colors and fewer than 36 rows, a card's column that has a piece in both sets shows only the upper one.
 - A smaller window than 80 by 24 shows a request for more room.
