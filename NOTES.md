@@ -1,10 +1,7 @@
 # Notes
 
 ## Open questions
-- The spec doesn't say who can be picked. Here it's anyone alive today for a walk back, and any founder for a walk forward.
-- It doesn't say what "shared" means. Here two villagers share a stretch if both inherited it from the same chromosome of one ancestor, and it "meets" in the latest such ancestor. Founders count as unrelated.
-- Should two villagers' ancestors show a count of lines? Here they don't, since each villager has a different one. The other two stories do.
-- Should a site that's shared with both of the other villager's sets show both meetings? Here it shows one, so the count can say that a stretch is still to meet when none is bright. That's rare: in village 29, pick the first two people and step back six times.
+None.
 
 ## Rules that must always hold
 1. However far back I step, the traced pieces cover my villager's chromosomes exactly once, with no gap and no overlap.
@@ -14,8 +11,12 @@
 5. A stretch that two villagers share meets in the latest ancestor from whom both inherited it.
 6. Stepping forward tells the same story as stepping back, and a founder's piece that has vanished never returns.
 7. No key and no window size breaks the exhibit, and quitting gives the terminal back.
+8. With `--unattended`, no sequence of keys ends or suspends the exhibit, or changes its village.
 
 ## Other rules
+- Today's villagers can be picked for a walk back, and the founders for a walk forward. Nobody else can.
+- Two villagers share a stretch if both inherited it from the same chromosome of one ancestor. Founders are unrelated.
+- Two villagers' ancestors have no × badge.
 - Each generation has 18 women and 18 men, and is born 25 years after the last, from 1700 to 2000.
 - Everyone marries once, within their generation. Cousins may marry, but not a sister and a brother. A couple has up to five children, or none.
 - People have three pairs of chromosomes, of 25, 20 and 15 sites, and no sex chromosomes or mutations. That's far less than real people have, so that ancestors go gray within a few steps. The help page says so.
@@ -25,7 +26,7 @@
 - With two villagers, an ancestor is gray only if neither has a piece of theirs. A villager can't be compared with themselves.
 - A shared stretch with room for a label shows the birth year of the ancestor where it will meet. In that ancestor's generation it shows their name. Further back it shows both, or just the year if it's narrow, so a name alone always means a card on show.
 - While some bands are dotted, the others fade, except for two villagers' bright and dull ones.
-- A site can be shared with both of the other villager's sets. Its strip then shows the meeting in the person at the cursor, or else the more recent of the two.
+- A site can be shared with both of the other villager's sets. Its strip then shows one meeting: the one in the person at the cursor, or else the more recent. The count includes both, and m visits both.
 - m goes to the next star after the cursor in reading order, then further back, and then around again. So it can leave a generation that has a star before the cursor.
 - What "can still be found" of a founder is the share of their sites that anyone in the generation on show has, however many have it.
 - Names recur across generations, but never within one, between parent and child, or for a founder or someone alive today.
