@@ -120,6 +120,28 @@ test "two villagers are compared, and m shows where a stretch meets" {
   expect visit.press("\x1b").text().contains("Pick the first")
 }
 
+fn is_at_star(frame: Frame, name: Str, year: Int) -> Bool {
+  ui.highlighted_text(frame).contains("{name} ★") and frame.text().contains("[{year}]")
+}
+
+test "a step starts on a generation's first star, and m goes on from there" {
+  var visit = Visit.new(2)
+  expect is_at_star(visit.press("2 bbbbb"), "Levi", 1875)
+  for (name, year) in [("Lena", 1875), ("Leo", 1850), ("Rita", 1850), ("Malik", 1825)] {
+    expect is_at_star(visit.press("m"), name, year)
+  }
+
+  expect is_at_star(visit.press("f"), "Leo", 1850)
+}
+
+test "m visits each starred founder before it goes around" {
+  var visit = Visit.new(1)
+  expect is_at_star(visit.press("2 " + "b".repeat(12)), "Dalia", 1700)
+  for (name, year) in [("Josie", 1700), ("Jonas", 1700), ("Isaac", 1900)] {
+    expect is_at_star(visit.press("m"), name, year)
+  }
+}
+
 test "a stretch that met in one Dario isn't labeled as if it came from his gray namesake" {
   var visit = Visit.new(4)
   expect visit.press("2 bbb").text().contains("Dario ★")
