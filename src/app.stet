@@ -94,7 +94,23 @@ pub fn App.go_on(edit self) {
   (@companion, @picked, @cursor) = (@picked, second, second)
 }
 
+// A stretch of the two villagers' meets in this person of the generation on show.
+spec fn App.has_star(self, seat: Seat) -> Bool {
+  @story is :relatives
+    and @companion is some(first)
+    and kinship.is_meeting_place(@history.value, first, @picked, @depth, seat)
+}
+
+// If anyone has a star, the cursor is on the first who does.
+spec fn App.is_at_first_star(self) -> Bool {
+  every seat: Seat {
+    if @has_star(seat) { @has_star(@cursor) and @cursor <= seat }
+  }
+}
+
 pub fn App.step_back(edit self) {
+  claim if @depth != old @depth { @is_at_first_star() }
+
   if @depth == founding_depth or @needs_companion() { return }
   departure = Flight.new(@history.value, @depth, @scene(), :to_parents)
   @go_to(@depth + 1)
@@ -102,6 +118,8 @@ pub fn App.step_back(edit self) {
 }
 
 pub fn App.step_forward(edit self) {
+  claim if @depth != old @depth { @is_at_first_star() }
+
   if @depth == 0 { return }
   @go_to(@depth - 1)
   @flight = Flight.new(@history.value, @depth, @scene(), :to_children)
@@ -110,6 +128,16 @@ pub fn App.step_forward(edit self) {
 // Visits each ancestor in whom a shared stretch meets, from the latest to the earliest and around
 // again.
 pub fn App.go_to_next_meeting(edit self) {
+  // While there's a star after the cursor, this goes to the nearest one.
+  claim every later: Seat {
+    if later > old @cursor and (old self).has_star(later) {
+      @depth == old @depth
+        and old @cursor < @cursor <= later
+        and @has_star(@cursor)
+        and @has_star(later)
+    }
+  }
+
   first = @companion else return
   places = kinship.shared_stretches(@history.value, first, @picked)
     .map(stretch => (stretch.meeting.depth, stretch.meeting.strand.seat))

@@ -66,6 +66,33 @@ test "the tour of meetings visits each once, and starts over" (seed: u8) {
   expect (app.depth, app.cursor) == (visited.first() else (0, 6))
 }
 
+// The seats that the cursor is on, from now until m leaves the generation or starts over in it.
+fn tour_of_generation(take app: App) -> List<Seat> {
+  depth = app.depth
+  var visited = List<Seat>()
+  while app.depth == depth and not visited.has(app.cursor) {
+    visited.push(app.cursor)
+    app.go_to_next_meeting()
+  }
+
+  visited
+}
+
+test "after a step either way, m visits every star before it leaves" (seed: Int, second: Seat) {
+  var app = with_two_picked(seed)
+  for _ in 0..second { app.move_cursor(:right) }
+  for step in 1..2 * founding_depth {
+    if step <= founding_depth { app.step_back() } else { app.step_forward() }
+    cards = app.scene().cards
+    stars = List.filled_by(population, seat => Seat(seat)).filter(seat => cards[seat].is_starred)
+    if stars.is_empty() {
+      expect cards.all(card => card.paint.inked_sites() <= cards[app.cursor].paint.inked_sites())
+    } else {
+      expect tour_of_generation(app) == stars
+    }
+  }
+}
+
 test "every sentence fits the narrowest window" (
   seed: Int,
   story: Story,
