@@ -12,6 +12,7 @@ None.
 6. Stepping forward tells the same story as stepping back, and a founder's piece that has vanished never returns.
 7. No key and no window size breaks the exhibit, and quitting gives the terminal back.
 8. With `--unattended`, no sequence of keys ends or suspends the exhibit, or changes its village.
+9. If I step into a generation and then press only m, I visit every star in it before I leave it.
 
 ## Other rules
 - Today's villagers can be picked for a walk back, and the founders for a walk forward. Nobody else can.
@@ -27,7 +28,8 @@ None.
 - A shared stretch with room for a label shows the birth year of the ancestor where it will meet. In that ancestor's generation it shows their name. Further back it shows both, or just the year if it's narrow, so a name alone always means a card on show.
 - While some bands are dotted, the others fade, except for two villagers' bright and dull ones.
 - A site can be shared with both of the other villager's sets. Its strip then shows one meeting: the one in the person at the cursor, or else the more recent. The count includes both, and m visits both.
-- m goes to the next star after the cursor in reading order, then further back, and then around again. So it can leave a generation that has a star before the cursor.
+- m goes to the next star after the cursor in reading order, then further back, and then around again.
+- A step back or forward starts the cursor on the generation's first star in reading order. With no star, it's on whoever has the most colored sites, and then the most lines.
 - What "can still be found" of a founder is the share of their sites that anyone in the generation on show has, however many have it.
 - Names recur across generations, but never within one, between parent and child, or for a founder or someone alive today.
 - With no colors and fewer than 36 rows, a card's column that has a piece in both sets shows only the upper one.

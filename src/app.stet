@@ -139,11 +139,24 @@ pub fn App.go_to_next_meeting(edit self) {
   }
 
   first = @companion else return
-  places = kinship.shared_stretches(@history.value, first, @picked)
-    .map(stretch => (stretch.meeting.depth, stretch.meeting.strand.seat))
-    .sorted()
+  stretches = kinship.shared_stretches(@history.value, first, @picked)
+  places = stretches.map(stretch => (stretch.meeting.depth, stretch.meeting.strand.seat)).sorted()
+
+  // The places in this generation are its stars.
+  prove every seat: Seat {
+    places.has((@depth, seat))
+      == kinship.is_meeting_place(@history.value, first, @picked, @depth, seat)
+  } by {
+    kinship.stretches_end_in_meeting_places(@history.value, first, @picked, stretches, @depth, seat)
+  }
+
   (depth, seat) =
     places.first_where(place => place > (@depth, @cursor)) else places.first() else return
+  prove places.has((depth, seat))
+  prove if depth == @depth {
+    kinship.is_meeting_place(@history.value, first, @picked, @depth, seat)
+  }
+
   if depth == @depth + 1 { @step_back() } else { @go_to(depth) }
   @cursor = seat
 }
@@ -155,6 +168,8 @@ pub fn App.animate(edit self) {
 }
 
 fn App.go_to(edit self, depth: Depth) {
+  claim @is_at_first_star()
+
   @depth = depth
   @flight = none
   @cursor = if @is_picking() { @picked } else { @scene().most_notable() }

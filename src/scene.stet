@@ -63,8 +63,14 @@ pub data Scene {
   cards: BySeat<Card>,
 }
 
-// The person who's most worth a look when a generation first appears.
+// The person who's most worth a look when a generation first appears. Among stars that's the first,
+// because the tour of meetings goes on from the cursor.
 pub fn Scene.most_notable(self) -> Seat {
-  seat = @cards.find_max_by(card => (card.is_starred, card.paint.inked_sites(), card.lines))
+  claim every seat: Seat {
+    if @cards[seat].is_starred { @cards[result].is_starred and result <= seat }
+  }
+
+  seat = @cards.find_where(card => card.is_starred)
+    else @cards.find_max_by(card => (card.paint.inked_sites(), card.lines))
   seat else panic("a generation has people")
 }
