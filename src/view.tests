@@ -187,6 +187,13 @@ test "the help names the village, and the key that closes it does nothing else" 
   expect visit.press(each(" ", "b", "z", "?", "\x1b")).text().contains("[2000]")
 }
 
+test "Shift-Tab, Shift-Up and Ctrl-A close the help too" {
+  var visit = Visit.new(2)
+  before = visit.press("b")
+  expect before.text().contains("[1975]") and visit.press("?").text().contains("Press any key")
+  expect visit.press(each("\x1b[Z", "\x1b[1;2A", "\x01")).runs() == before.runs()
+}
+
 test "with two villagers, only pointing at a star dots anything, as the help says" {
   var visit = Visit.new()
   expect visit.press("2 m?").text().contains("dot their pieces (with two villagers, at a ★)")
