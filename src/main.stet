@@ -38,7 +38,7 @@ fn run_on_screen(edit app: App) -> ui.Ending {
   ending
 }
 
-fn main() -> u8 {
+pub fn main() -> u8 {
   options = cli.read<Options>("ancestors") catch e { return cli.report(e) }
   var app = App.new(options.village else view.random_seed())
   ending = run_on_screen(edit app) catch e {

@@ -194,6 +194,23 @@ test "Shift-Tab, Shift-Up and Ctrl-A close the help too" {
   expect visit.press(each("\x1b[Z", "\x1b[1;2A", "\x01")).runs() == before.runs()
 }
 
+// These end or suspend the program.
+fn is_way_out(key: tui.Key, mods: tui.Mods) -> Bool {
+  (key, mods) is (:char('q' | 'Q'), :plain) | (:char('c' | 'z'), :ctrl)
+}
+
+test "any other key closes the help, with any modifiers, and changes nothing else" (
+  key: tui.Key,
+  mods: tui.Mods,
+) {
+  var visit = Visit.new()
+  before = visit.press(each("", "b" + right, "2 m", "3f"))
+  _ = visit.press("?")
+  visit.session.send_event(:key(key, mods))
+  expect (visit.render().runs() == before.runs()) == not is_way_out(key, mods)
+  expect visit.session.has_quit() == ((key, mods) is (:char('q' | 'Q'), :plain))
+}
+
 test "with two villagers, only pointing at a star dots anything, as the help says" {
   var visit = Visit.new()
   expect visit.press("2 m?").text().contains("dot their pieces (with two villagers, at a ★)")
