@@ -1,31 +1,40 @@
 // These tests type into the whole program on a simulated machine, and read its terminal back.
 import extra/tui
-import server/scenarios { HostProcess, becomes_true, start_command }
+import server/scenarios { HostProcess, start_command, wait }
 import ./main as program
 
-// Waits for the terminal to show this text.
-fn shows(exhibit: HostProcess, text: Str) -> Bool {
-  becomes_true(2s, () => {
-    var pane = tui.Pane.new(80, 44, 0)
-    _ = pane.push(exhibit.terminal_output().bytes)
-    pane.frame(0).text().contains(text)
-  })
+type Exhibit { process: HostProcess, pane: tui.Pane, bytes_shown: Size = 0 }
+
+fn Exhibit.start(arguments: Str) -> Exhibit {
+  process = start_command(arguments, has_terminal: true)
+  var exhibit = Exhibit { process, pane: tui.Pane.new(80, 24, 0) }
+  _ = exhibit.screen()
+  exhibit
 }
 
-fn press(exhibit: HostProcess, keys: Str, expected: Str) {
-  exhibit.type_text(keys)
-  expect shows(exhibit, expected)
+// Returns what the terminal shows once any pieces have landed.
+fn Exhibit.screen(edit self) -> Text {
+  wait(1s)
+  output = @process.terminal_output()
+  _ = @pane.push(output.bytes[@bytes_shown..])
+  @bytes_shown = output.size
+  @pane.frame(0).text()
+}
+
+fn Exhibit.press(edit self, keys: Str) -> Text {
+  @process.type_text(keys)
+  @screen()
 }
 
 // The terminal library has its own uses for some of these, which a Session leaves out.
 test "each control character but Ctrl-C and Ctrl-Z closes the help" with scenarios {
   scenarios.run(program.main, autostart: false, () => {
-    exhibit = start_command("--village 2", has_terminal: true)
-    press(exhibit, "b", "[1975]")
+    var exhibit = Exhibit.start("--village 2")
+    before = exhibit.press("b")
     for code in 0..32 {
       if code is 3 | 26 { continue }
-      press(exhibit, "?", "Press any key")
-      press(exhibit, "{Char(u8(code))}", "[1975]")
+      expect exhibit.press("?").contains("Press any key")
+      expect exhibit.press("{Char(u8(code))}") == before
     }
   })
 }
@@ -33,9 +42,9 @@ test "each control character but Ctrl-C and Ctrl-Z closes the help" with scenari
 test "q and Ctrl-C keep their meaning on the help page" with scenarios {
   (key, status) = each(("q", 0), ("Q", 0), ("\x03", 130))
   scenarios.run(program.main, autostart: false, () => {
-    exhibit = start_command("--village 2", has_terminal: true)
-    press(exhibit, "b?", "Press any key")
-    exhibit.type_text(key)
-    expect exhibit.wait_for_exit(1s) == status
+    var exhibit = Exhibit.start("--village 2")
+    expect exhibit.press("b?").contains("Press any key")
+    _ = exhibit.press(key)
+    expect exhibit.process.exit_code() == status
   })
 }

@@ -39,14 +39,18 @@ fn handle_keys(edit app: App) {
   if ui.is_pressed(:char('?')) or is_typed('h') { app.shows_help = true }
 }
 
-// Keys such as q and Ctrl-C keep their meaning.
+// Only q, Ctrl-C and Ctrl-Z keep their meaning.
 fn close_help_at_any_key(edit app: App) {
   ui.intercept_keys(event => {
-    :key(key, :plain) = event else return false
-    if key is :char('q') | :char('Q') { return false }
+    if event is not :key(_, _) or is_exit_key(event) { return false }
     app.shows_help = false
     true
   })
+}
+
+// The terminal library quits at Ctrl-C and suspends at Ctrl-Z, unless the view takes them.
+fn is_exit_key(event: tui.Event) -> Bool {
+  event is :key(:char('q' | 'Q'), :plain) | :key(:char('c' | 'z'), :ctrl)
 }
 
 // Caps Lock makes no difference.
