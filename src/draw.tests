@@ -1,3 +1,4 @@
+import colors { ColorSupport }
 import extra/tui { Color }
 import ./app { Story }
 import ./invent
@@ -21,9 +22,9 @@ fn Screen.card_pixels(self, seat: Seat, x: Int) -> List<Color> {
   List.filled_by(2 * @layout.strand_height(), y => @pixel(column + x, 2 * (row + 1) + y))
 }
 
-fn is_blank(color: Color) -> Bool {
-  [palette.page, palette.empty(0), palette.empty(25), palette.no_trace.background].has(color)
-}
+const blanks = [palette.page, palette.empty(0), palette.empty(25), palette.no_trace.background]
+
+fn is_blank(color: Color) -> Bool { blanks.has(color) }
 
 // A column may show any of its sites, but gold goes before bright, and bright before the rest.
 fn colors_allowed(paint: Paint, side: Side, sites: [Site]) -> List<Color> {
@@ -34,10 +35,13 @@ fn colors_allowed(paint: Paint, side: Side, sites: [Site]) -> List<Color> {
   showing.map(((ink, site)) => palette.color(ink, site))
 }
 
+fn Screen.sites_in_column(self, x: Int) -> List<Site> {
+  List.filled_by(60, site => Site(site)).filter(site => site * @layout.card_width() / 60 == x)
+}
+
 fn expect_sets(seen: Screen, seat: Seat, paint: Paint) {
-  width = seen.layout.card_width()
-  for x in 0..width {
-    sites = List.filled_by(60, site => Site(site)).filter(site => site * width / 60 == x)
+  for x in 0..seen.layout.card_width() {
+    sites = seen.sites_in_column(x)
     pixels = seen.card_pixels(seat, x)
     for y, color in pixels {
       allowed = colors_allowed(paint, if y < pixels.size / 2 { :mother } else { :father }, sites)
@@ -53,6 +57,40 @@ test "a card has the mother's set above the father's, colored where its pieces a
   shown = sample.scene(each(Story.all))
   seen = window.show(shown, sample.cursor)
   for seat, card in shown.cards { expect_sets(seen, seat, card.paint) }
+}
+
+// Whether a visitor sees a piece in this column and half row. With no colors, only a glyph shows.
+fn Screen.shows_piece(self, terminal: ColorSupport, column: Int, y: Int) -> Bool {
+  if terminal is :plain | :no_color {
+    glyph = @rows[y / 2][column].glyph
+    return glyph == '█' or glyph == if y % 2 == 0 { '▀' } else { '▄' }
+  }
+
+  color = screen.fill_on(terminal, Style { background: @pixel(column, y) })
+  blanks.all(background => screen.fill_on(terminal, Style { background }) != color)
+}
+
+test "on any terminal, a card shows each set in just the columns where it has a piece" (
+  sample: Sample,
+  story: Story,
+  window: Window,
+) {
+  terminal = each(ColorSupport.all)
+  shown = sample.scene(story)
+  seen = window.show(shown, sample.cursor)
+  height = seen.layout.strand_height()
+  for seat, card in shown.cards {
+    (column, row) = seen.layout.card_corner(seat)
+    for x in 0..seen.layout.card_width() {
+      sites = seen.sites_in_column(x)
+      pieces =
+        List.filled_by(2 * height, y => seen.shows_piece(terminal, column + x, 2 * (row + 1) + y))
+      expect pieces[..height].has(true)
+        == sites.any(site => card.paint.at(:mother, site) is not none)
+      expect pieces[height..].has(true)
+        == sites.any(site => card.paint.at(:father, site) is not none)
+    }
+  }
 }
 
 test "a card has its name, its count of lines and its star, and is gray only if it should be" (
