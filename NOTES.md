@@ -13,6 +13,7 @@ None.
 7. No key and no window size breaks the exhibit, and quitting gives the terminal back.
 8. With `--unattended`, no sequence of keys ends or suspends the exhibit, or changes its village.
 9. If I step into a generation and then press only m, I visit every star in it before I leave it.
+10. With colors or without, a card shows each set in each column where that set has a piece.
 
 ## Other rules
 - Today's villagers can be picked for a walk back, and the founders for a walk forward. Nobody else can.
@@ -32,6 +33,6 @@ None.
 - A step back or forward starts the cursor on the generation's first star in reading order. With no star, it's on whoever has the most colored sites, and then the most lines.
 - What "can still be found" of a founder is the share of their sites that anyone in the generation on show has, however many have it.
 - Names recur across generations, but never within one, between parent and child, or for a founder or someone alive today.
-- With no colors and fewer than 36 rows, a card's column that has a piece in both sets shows only the upper one.
+- With no colors and fewer than 36 rows, a card's column that has a piece in both sets is `█`. In a taller window each set has its own row of `▀`.
 - Any key closes the help, with or without Shift or Ctrl, and changes nothing else. Only q, Ctrl-C and Ctrl-Z keep their meaning there.
 - A smaller window than 80 by 24 shows a request for more room.

@@ -1,4 +1,5 @@
 // Draws a scene.
+import colors { ColorSupport }
 import extra/tui { Frame, Style }
 import ./draw_strips
 import ./flight { Flight }
@@ -28,7 +29,14 @@ pub fn timeline(edit frame: Frame, layout: Layout, current: Depth) {
   }
 }
 
-pub fn scene(edit frame: Frame, layout: Layout, shown: Scene, cursor: Seat, flight: Flight?) {
+pub fn scene(
+  edit frame: Frame,
+  layout: Layout,
+  shown: Scene,
+  cursor: Seat,
+  flight: Flight?,
+  terminal: ColorSupport,
+) {
   draw_strips.draw(edit frame, layout, shown)
   frame.put(layout.left, layout.summary_row, shown.summary[0], palette.strong)
   frame.put(layout.left, layout.summary_row + 1, shown.summary[1], palette.plain)
@@ -52,7 +60,10 @@ pub fn scene(edit frame: Frame, layout: Layout, shown: Scene, cursor: Seat, flig
   }
 
   if flight is some(current) { paint_flight(edit picture, layout, current) }
-  picture.draw(edit frame)
+
+  // On a card of one row the two sets share each cell, and with no colors a background is lost.
+  has_colors = terminal is not :plain | :no_color
+  picture.draw(edit frame, joins_halves: layout.strand_height() == 1 and not has_colors)
 }
 
 fn card_title(edit frame: Frame, layout: Layout, seat: Seat, card: Card, style: Style) {

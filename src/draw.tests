@@ -77,7 +77,7 @@ test "on any terminal, a card shows each set in just the columns where it has a 
 ) {
   terminal = each(ColorSupport.all)
   shown = sample.scene(story)
-  seen = window.show(shown, sample.cursor)
+  seen = window.show(shown, sample.cursor, terminal: terminal)
   height = seen.layout.strand_height()
   for seat, card in shown.cards {
     (column, row) = seen.layout.card_corner(seat)

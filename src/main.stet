@@ -11,7 +11,7 @@ import screen_io { ScreenIo }
 import terminal
 import extra/term_ui as ui
 import ./app { App }
-import ./view
+import ./view { Setup }
 
 // Walks chromosomes back and forth through the generations of an invented village.
 data Options {
@@ -24,12 +24,12 @@ Options is cli.Cli { village as "--village NUMBER" }
 const time_to_stop = 5s
 
 // Takes over the terminal, runs the view until it ends, and then puts the terminal back.
-fn run_on_screen(edit app: App) -> ui.Ending {
+fn run_on_screen(edit app: App, setup: Setup) -> ui.Ending {
   (ending, received) = terminal.full_screen(time_to_stop, screen => with ScreenIo = screen.io() {
     ui.run(
       edit app,
       ui.Options { uses_mouse: false, uses_alt: false },
-      (edit draft, edit provider) => with ui.View = edit provider { view.show(edit draft) },
+      (edit draft, edit provider) => with ui.View = edit provider { view.show(edit draft, setup) },
     )
   })
 
@@ -41,7 +41,8 @@ fn run_on_screen(edit app: App) -> ui.Ending {
 pub fn main() -> u8 {
   options = cli.read<Options>("ancestors") catch e { return cli.report(e) }
   var app = App.new(options.village else view.random_seed())
-  ending = run_on_screen(edit app) catch e {
+  setup = Setup { terminal: terminal.palette(:output) }
+  ending = run_on_screen(edit app, setup) catch e {
     return io.report(1, "ancestors: can't use the terminal: {e}")
   }
 

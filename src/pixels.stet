@@ -24,10 +24,11 @@ pub fn Pixels.put(edit self, column: Int, y: Int, color: Color, layer: Int) {
 }
 
 // A pixel is a glyph wherever it can be, so that it still shows on a terminal with no colors.
-pub fn Pixels.draw(self, edit frame: Frame) {
+// Of two in a cell the lower is the background, unless `joins_halves` makes one glyph of both.
+pub fn Pixels.draw(self, edit frame: Frame, joins_halves: Bool) {
   for (column, row), cell in @cells {
     (glyph, color, background) = match (cell.top?.color, cell.bottom?.color) {
-      (some(top), some(bottom)) => ("▀", top, bottom)
+      (some(top), some(bottom)) => (if joins_halves { "█" } else { "▀" }, top, bottom)
       (some(top), none) => ("▀", top, cell.backdrop)
       (none, some(bottom)) => ("▄", bottom, cell.backdrop)
       (none, none) => (" ", cell.backdrop, cell.backdrop)

@@ -4,7 +4,7 @@ test "two pixels share a cell, and the higher layer wins" {
   picture.put(0, 0, :red, 0)
   picture.put(0, 1, :green, 0)
   picture.put(0, 1, :blue, 1)
-  picture.draw(edit frame)
+  picture.draw(edit frame, joins_halves: false)
   cell = frame.runs()[0][0]
   expect cell.text == "▀" and cell.style == Style { color: :yellow, background: :blue }
 }

@@ -60,10 +60,17 @@ pub type Columns = Int where 80 <= it <= 160
 pub type Rows = Int where 24 <= it <= 44
 pub data Window { columns: Columns, rows: Rows }
 
-pub fn Window.show(self, shown: Scene, cursor: Seat, flight: Flight? = none) -> Screen {
+pub fn Window.show(
+  self,
+  shown: Scene,
+  cursor: Seat,
+  flight: Flight? = none,
+  terminal: ColorSupport = :true_color,
+) -> Screen {
   var frame = Frame.new((@columns, @rows))
   draw.background(edit frame)
-  draw.scene(edit frame, Layout.fit(@columns, @rows) else panic("it fits"), shown, cursor, flight)
+  layout = Layout.fit(@columns, @rows) else panic("it fits")
+  draw.scene(edit frame, layout, shown, cursor, flight, terminal)
   Screen.of(frame)
 }
 

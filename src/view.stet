@@ -1,4 +1,5 @@
 // What the screen shows, and what each key does.
+import colors { ColorSupport }
 import extra/term_ui as ui
 import extra/tui { Frame }
 import ./app { App, Story }
@@ -8,14 +9,17 @@ import ./help
 import ./layout { Layout, min_columns, min_rows }
 import ./palette
 
+// What stays the same for as long as the exhibit runs.
+pub data Setup { terminal: ColorSupport }
+
 // A number that's short enough to note down, for coming back to a village.
 pub fn random_seed() -> Int { 1 + Random.below(9999) }
 
 // This runs again after every key or timer, so it changes the state only inside a handler.
-pub fn show(edit app: App) {
+pub fn show(edit app: App, setup: Setup) {
   handle_keys(edit app)
   if app.flight is not none and ui.every("flight", flight.frame_time) { app.animate() }
-  ui.canvas((edit frame) => draw_screen(edit frame, app))
+  ui.canvas((edit frame) => draw_screen(edit frame, app, setup))
 }
 
 fn handle_keys(edit app: App) {
@@ -58,7 +62,7 @@ fn is_typed(letter: Char) -> Bool {
   ui.is_pressed(:char(letter)) or ui.is_pressed(:char(letter.upper_ascii()))
 }
 
-fn draw_screen(edit frame: Frame, app: App) {
+fn draw_screen(edit frame: Frame, app: App, setup: Setup) {
   draw.background(edit frame)
   layout = Layout.fit(frame.columns, frame.rows) else {
     frame.put(0, 0, "Please enlarge the window", palette.plain)
@@ -73,7 +77,7 @@ fn draw_screen(edit frame: Frame, app: App) {
 
   draw_stories(edit frame, layout, app.story)
   draw.timeline(edit frame, layout, app.depth)
-  draw.scene(edit frame, layout, app.scene(), app.cursor, app.flight)
+  draw.scene(edit frame, layout, app.scene(), app.cursor, app.flight, setup.terminal)
   draw_keys(edit frame, layout, keys(app))
 }
 

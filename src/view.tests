@@ -12,14 +12,18 @@ import ./village { Depth, Seat, Village }
 const down = "\x1b[B"
 const right = "\x1b[C"
 
-type Visit { app: App, session: ui.Session }
+type Visit { app: App, setup: Setup, session: ui.Session }
 
 fn Visit.new(seed: Int = 1, size: (Int, Int) = (80, 24)) -> Visit {
-  Visit { app: App.new(seed), session: ui.Session.new(size) }
+  Visit {
+    app: App.new(seed),
+    setup: Setup { terminal: :true_color },
+    session: ui.Session.new(size),
+  }
 }
 
 fn Visit.render(edit self) -> Frame {
-  @session.render((edit provider) => with ui.View = edit provider { show(edit @app) })
+  @session.render((edit provider) => with ui.View = edit provider { show(edit @app, @setup) })
 }
 
 // Returns the screen after these keys are typed, and any pieces have landed.
