@@ -34,5 +34,5 @@ None.
 - What "can still be found" of a founder is the share of their sites that anyone in the generation on show has, however many have it.
 - Names recur across generations, but never within one, between parent and child, or for a founder or someone alive today.
 - With no colors and fewer than 36 rows, a card's column that has a piece in both sets is `█`. In a taller window each set has its own row of `▀`.
-- Any key closes the help, with or without Shift or Ctrl, and changes nothing else. Only q, Ctrl-C and Ctrl-Z keep their meaning there.
+- Any key closes the help, with or without Shift or Ctrl, and changes nothing else. Only q, Ctrl-C and Ctrl-Z keep their meaning there, and with `--unattended` they close it too.
 - A smaller window than 80 by 24 shows a request for more room.

@@ -1,6 +1,6 @@
 // These tests type into the whole program on a simulated machine, and read its terminal back.
 import extra/tui
-import server/scenarios { HostProcess, start_command, wait }
+import server/scenarios { HostProcess, run_command, start_command, wait }
 import ./main as program
 import ./screen { Screen }
 
@@ -76,5 +76,60 @@ test "with no colors, a card shows both sets where both have a piece" with scena
     expect exhibit.card("Marco") == "████████████"
     _ = exhibit.press("bbbbb")
     expect exhibit.card("Astrid") == " ▄█▀▄▀▄▄▄   "
+  })
+}
+
+// The program leaves the alternate screen when it ends, and when it's suspended.
+fn Exhibit.has_given_terminal_back(self) -> Bool {
+  @process.terminal_output().contains("\x1b[?1049l")
+}
+
+test "an unattended exhibit ignores q, n, Ctrl-C and Ctrl-Z, and ends at SIGTERM" with scenarios {
+  scenarios.run(program.main, autostart: false, () => {
+    var exhibit = Exhibit.start("--unattended --village 2")
+    before = exhibit.press("bb")
+    expect before.contains("2 generations back, Marco has 4 ancestors.")
+    for key in ["q", "Q", "n", "N", "\x03", "\x1a"] { expect exhibit.press(key) == before }
+
+    hints = exhibit.press("\x1b").lines()[23].trim()
+    expect hints == "←↑↓→ choose  Space step back  ? help"
+    expect exhibit.process.exit_code() is none and not exhibit.has_given_terminal_back()
+
+    exhibit.process.signal(:term)
+    expect exhibit.process.wait_for_exit(1s) == 143 and exhibit.has_given_terminal_back()
+  })
+}
+
+test "an unattended exhibit runs on from the help and from a small window" with scenarios {
+  scenarios.run(program.main, autostart: false, () => {
+    var exhibit = Exhibit.start("--unattended --village 2")
+    first = exhibit.screen()
+    expect first.contains("live in Ashmere") and first.contains("Marco, born in 2000")
+
+    help = exhibit.press("?")
+    expect help.contains("Ashmere is village 2.")
+    expect not help.words().has("q") and not help.words().has("n")
+    expect exhibit.press("\x03") == first
+
+    expect exhibit.resize(60, 20).trim() == "Please enlarge the window\nto 80 by 24."
+    _ = exhibit.press("qn\x03\x1a")
+    expect exhibit.resize(80, 24) == first
+    expect exhibit.process.exit_code() is none and not exhibit.has_given_terminal_back()
+  })
+}
+
+test "without --unattended, Ctrl-Z still suspends, even from the help" with scenarios {
+  keys = each("\x1a", "?\x1a")
+  scenarios.run(program.main, autostart: false, () => {
+    var exhibit = Exhibit.start("")
+    _ = exhibit.press(keys)
+    expect exhibit.process.exit_code() is none and exhibit.has_given_terminal_back()
+  })
+}
+
+test "--help says how to stop an unattended exhibit" with scenarios {
+  scenarios.run(program.main, autostart: false, () => {
+    usage = run_command("--help").stdout
+    expect usage.contains("--unattended") and usage.contains("SIGTERM")
   })
 }

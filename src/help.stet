@@ -23,18 +23,20 @@ const keys = [
   ("1 2 3", "follow one villager, two villagers or a founder"),
   ("m", "with two villagers, jump to the next meeting"),
   ("Esc", "pick again"),
-  ("n", "invent a new village"),
-  ("q", "quit"),
 ]
 
-pub fn draw(edit frame: Frame, layout: Layout, village_name: Str, seed: Int) {
+// An unattended exhibit ignores these.
+const staff_keys = [("n", "invent a new village"), ("q", "quit")]
+
+pub fn draw(edit frame: Frame, layout: Layout, village_name: Str, seed: Int, is_unattended: Bool) {
   var row = layout.title_row + 2
   for line in explanation.lines() {
     frame.put(layout.left, row, line, palette.plain)
     row += 1
   }
 
-  for (key, action) in keys {
+  offered = if is_unattended { keys.list() } else { keys.list() + staff_keys.list() }
+  for (key, action) in offered {
     row += 1
     frame.put(layout.left + 2, row, key, palette.accent)
     frame.put(layout.left + 9, row, action, palette.plain)

@@ -1,6 +1,6 @@
-// ancestors [--village NUMBER]
+// ancestors [--village NUMBER] [--unattended]
 //
-// Runs the exhibit on the terminal until the visitor quits.
+// Runs the exhibit on the terminal until the visitor quits or a signal stops it.
 
 // No key or window size may break the exhibit, so every index, sum and conversion has to be proved.
 must only panic explicitly
@@ -16,6 +16,9 @@ import ./view { Setup }
 // Walks chromosomes back and forth through the generations of an invented village.
 data Options {
   village: Int?,  // show the village with this number, and not one at random
+  // ignore q, n, Ctrl-C and Ctrl-Z; stop it with a signal such as SIGTERM, which gives the terminal
+  // back
+  unattended: Bool,
 }
 
 Options is cli.Cli { village as "--village NUMBER" }
@@ -41,7 +44,7 @@ fn run_on_screen(edit app: App, setup: Setup) -> ui.Ending {
 pub fn main() -> u8 {
   options = cli.read<Options>("ancestors") catch e { return cli.report(e) }
   var app = App.new(options.village else view.random_seed())
-  setup = Setup { terminal: terminal.palette(:output) }
+  setup = Setup { terminal: terminal.palette(:output), is_unattended: options.unattended }
   ending = run_on_screen(edit app, setup) catch e {
     return io.report(1, "ancestors: can't use the terminal: {e}")
   }

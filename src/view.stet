@@ -10,21 +10,22 @@ import ./layout { Layout, min_columns, min_rows }
 import ./palette
 
 // What stays the same for as long as the exhibit runs.
-pub data Setup { terminal: ColorSupport }
+pub data Setup { terminal: ColorSupport, is_unattended: Bool }
 
 // A number that's short enough to note down, for coming back to a village.
 pub fn random_seed() -> Int { 1 + Random.below(9999) }
 
 // This runs again after every key or timer, so it changes the state only inside a handler.
 pub fn show(edit app: App, setup: Setup) {
-  handle_keys(edit app)
+  handle_keys(edit app, setup)
   if app.flight is not none and ui.every("flight", flight.frame_time) { app.animate() }
   ui.canvas((edit frame) => draw_screen(edit frame, app, setup))
 }
 
-fn handle_keys(edit app: App) {
-  if is_typed('q') { ui.quit() }
-  if app.shows_help { return close_help_at_any_key(edit app) }
+fn handle_keys(edit app: App, setup: Setup) {
+  if not setup.is_unattended and is_typed('q') { ui.quit() }
+  if app.shows_help { return close_help_at_any_key(edit app, setup) }
+  if setup.is_unattended { ui.intercept_keys(is_exit_key) }
 
   if ui.is_pressed(:left) { app.move_cursor(:left) }
   if ui.is_pressed(:right) { app.move_cursor(:right) }
@@ -39,14 +40,15 @@ fn handle_keys(edit app: App) {
   if ui.is_pressed(:char('3')) { app.begin(:legacy) }
   if ui.is_pressed(:tab) { app.begin(Story.all[(Int(app.story) + 1) % Story.all.size]) }
   if ui.is_pressed(:escape) { app.pick_again() }
-  if is_typed('n') { app.move_to_village(random_seed()) }
+  if not setup.is_unattended and is_typed('n') { app.move_to_village(random_seed()) }
   if ui.is_pressed(:char('?')) or is_typed('h') { app.shows_help = true }
 }
 
-// Only q, Ctrl-C and Ctrl-Z keep their meaning.
-fn close_help_at_any_key(edit app: App) {
+// Only q, Ctrl-C and Ctrl-Z keep their meaning, if they have one.
+fn close_help_at_any_key(edit app: App, setup: Setup) {
   ui.intercept_keys(event => {
-    if event is not :key(_, _) or is_exit_key(event) { return false }
+    if event is not :key(_, _) { return false }
+    if is_exit_key(event) and not setup.is_unattended { return false }
     app.shows_help = false
     true
   })
@@ -65,20 +67,21 @@ fn is_typed(letter: Char) -> Bool {
 fn draw_screen(edit frame: Frame, app: App, setup: Setup) {
   draw.background(edit frame)
   layout = Layout.fit(frame.columns, frame.rows) else {
+    or_quit = if setup.is_unattended { "" } else { ", or press q to quit" }
     frame.put(0, 0, "Please enlarge the window", palette.plain)
-    frame.put(0, 1, "to {min_columns} by {min_rows}, or press q to quit.", palette.plain)
+    frame.put(0, 1, "to {min_columns} by {min_rows}{or_quit}.", palette.plain)
     return
   }
 
   frame.put(layout.left, layout.title_row, "Ancestors Who Left No Trace", palette.accent)
   if app.shows_help {
-    return help.draw(edit frame, layout, app.history.name, app.seed)
+    return help.draw(edit frame, layout, app.history.name, app.seed, setup.is_unattended)
   }
 
   draw_stories(edit frame, layout, app.story)
   draw.timeline(edit frame, layout, app.depth)
   draw.scene(edit frame, layout, app.scene(), app.cursor, app.flight, setup.terminal)
-  draw_keys(edit frame, layout, keys(app))
+  draw_keys(edit frame, layout, keys(app, setup))
 }
 
 fn draw_stories(edit frame: Frame, layout: Layout, current: Story) {
@@ -96,7 +99,7 @@ fn draw_stories(edit frame: Frame, layout: Layout, current: Story) {
 }
 
 // The keys that are most useful now.
-fn keys(app: App) -> List<(Str, Str)> {
+fn keys(app: App, setup: Setup) -> List<(Str, Str)> {
   var hints: List<(Str, Str)> = if app.needs_companion() {
     [("←↑↓→", "choose"), ("Space", "pick")]
   } else if app.is_picking() {
@@ -107,9 +110,10 @@ fn keys(app: App) -> List<(Str, Str)> {
 
   if app.companion is not none { hints.push(("m", "meeting")) }
   is_underway = app.companion is not none or not app.is_picking()
-  hints.push(if is_underway { ("Esc", "pick again") } else { ("n", "new village") })
+  if is_underway { hints.push(("Esc", "pick again")) }
+  if not is_underway and not setup.is_unattended { hints.push(("n", "new village")) }
   hints.push(("?", "help"))
-  hints.push(("q", "quit"))
+  if not setup.is_unattended { hints.push(("q", "quit")) }
   hints
 }
 

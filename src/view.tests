@@ -14,10 +14,10 @@ const right = "\x1b[C"
 
 type Visit { app: App, setup: Setup, session: ui.Session }
 
-fn Visit.new(seed: Int = 1, size: (Int, Int) = (80, 24)) -> Visit {
+fn Visit.new(seed: Int = 1, size: (Int, Int) = (80, 24), is_unattended: Bool = false) -> Visit {
   Visit {
     app: App.new(seed),
-    setup: Setup { terminal: :true_color },
+    setup: Setup { terminal: :true_color, is_unattended },
     session: ui.Session.new(size),
   }
 }
@@ -235,6 +235,25 @@ test "n starts the same story over in a new village" {
   var visit = Visit.new(0)
   expect visit.press("3  n").text().contains("Whose pieces will last?")
   expect visit.app.seed != 0 and visit.app.history.value == invent.village(visit.app.seed)
+}
+
+test "the hints, the help and a small window offer q and n only if they work" {
+  is_unattended = each(false, true)
+  var visit = Visit.new(is_unattended: is_unattended)
+  first = visit.press(each("1", "2", "3")).text()
+  underway = visit.press("  ").text()
+  help_page = visit.press("?").text()
+  visit.session.resize((60, 20))
+  for (text, offer) in [
+    (first, "n new village"),
+    (first, "q quit"),
+    (underway, "q quit"),
+    (help_page, "n      invent a new village"),
+    (help_page, "q      quit"),
+    (visit.render().text(), "to 80 by 24, or press q to quit."),
+  ] {
+    expect text.contains(offer) == not is_unattended
+  }
 }
 
 type KeyIndex = Int where 0 <= it < 16
