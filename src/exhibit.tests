@@ -118,6 +118,28 @@ test "an unattended exhibit runs on from the help and from a small window" with 
   })
 }
 
+// q, n, Ctrl-C and Ctrl-Z, as plain bytes and in the two newer protocols, and then Ctrl-D and
+// Ctrl-\.
+const attempts = "qQnN\x03\x1a\x1b[113;2u\x1b[99;5u\x1b[122;5u\x1b[27;5;99~\x04\x1c"
+
+test "no key gets out of an unattended exhibit, wherever the visitor is" with scenarios {
+  // The attempts follow at once, so they come in the middle of any step.
+  lead_in = each("", "b", "2", "2 b", "2 m", "3", "3f", "?", "b?")
+  columns = each(80, 1)
+  scenarios.run(program.main, autostart: false, () => {
+    var exhibit = Exhibit.start("--unattended")
+    help = exhibit.press("?")
+    expect help.contains(" is village ")
+    _ = exhibit.press("?")
+
+    _ = exhibit.resize(columns, 24)
+    _ = exhibit.press(lead_in + attempts)
+    _ = exhibit.resize(80, 24)
+    expect exhibit.press("?") == help
+    expect exhibit.process.exit_code() is none and not exhibit.has_given_terminal_back()
+  })
+}
+
 test "without --unattended, Ctrl-Z still suspends, even from the help" with scenarios {
   keys = each("\x1a", "?\x1a")
   scenarios.run(program.main, autostart: false, () => {

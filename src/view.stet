@@ -17,6 +17,12 @@ pub fn random_seed() -> Int { 1 + Random.below(9999) }
 
 // This runs again after every key or timer, so it changes the state only inside a handler.
 pub fn show(edit app: App, setup: Setup) {
+  // An unattended exhibit never quits, and keeps its village.
+  claim if setup.is_unattended { ui.quit never called }
+  claim if setup.is_unattended {
+    app.seed == old app.seed and identical(app.history, old app.history)
+  }
+
   handle_keys(edit app, setup)
   if app.flight is not none and ui.every("flight", flight.frame_time) { app.animate() }
   ui.canvas((edit frame) => draw_screen(edit frame, app, setup))

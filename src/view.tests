@@ -206,13 +206,15 @@ fn is_way_out(key: tui.Key, mods: tui.Mods) -> Bool {
 test "any other key closes the help, with any modifiers, and changes nothing else" (
   key: tui.Key,
   mods: tui.Mods,
+  is_unattended: Bool,
 ) {
-  var visit = Visit.new()
+  var visit = Visit.new(is_unattended: is_unattended)
   before = visit.press(each("", "b" + right, "2 m", "3f"))
   _ = visit.press("?")
   visit.session.send_event(:key(key, mods))
-  expect (visit.render().runs() == before.runs()) == not is_way_out(key, mods)
-  expect visit.session.has_quit() == ((key, mods) is (:char('q' | 'Q'), :plain))
+  expect (visit.render().runs() == before.runs()) == (is_unattended or not is_way_out(key, mods))
+  expect visit.session.has_quit()
+    == (not is_unattended and (key, mods) is (:char('q' | 'Q'), :plain))
 }
 
 test "with two villagers, only pointing at a star dots anything, as the help says" {
