@@ -1,7 +1,7 @@
 # Notes
 
 ## Open questions
-None.
+- Should an unattended exhibit guard against a typed paste marker? The six keys `Esc [ 2 0 0 ~` make the terminal library take all later keys for a paste. The exhibit runs on with its village, but answers no key until someone types `Esc [ 2 0 1 ~` or restarts it. The library has no setting for this, so the program would have to filter its input.
 
 ## Rules that must always hold
 1. However far back I step, the traced pieces cover my villager's chromosomes exactly once, with no gap and no overlap.
