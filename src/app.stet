@@ -152,7 +152,6 @@ pub fn App.go_to_next_meeting(edit self) {
 
   (depth, seat) =
     places.first_where(place => place > (@depth, @cursor)) else places.first() else return
-  prove places.has((depth, seat))
   prove if depth == @depth {
     kinship.is_meeting_place(@history.value, first, @picked, @depth, seat)
   }
