@@ -1,7 +1,7 @@
 # Notes
 
 ## Open questions
-- Should an unattended exhibit guard against a typed paste marker? The six keys `Esc [ 2 0 0 ~` make the terminal library take all later keys for a paste. The exhibit runs on with its village, but answers no key until someone types `Esc [ 2 0 1 ~` or restarts it. The library has no setting for this, so the program would have to filter its input.
+None.
 
 ## Rules that must always hold
 1. However far back I step, the traced pieces cover my villager's chromosomes exactly once, with no gap and no overlap.
@@ -14,6 +14,9 @@
 8. With `--unattended`, no sequence of keys ends or suspends the exhibit, or changes its village.
 9. If I step into a generation and then press only m, I visit every star in it before I leave it.
 10. With colors or without, a card shows each set in each column where that set has a piece.
+11. The page of lines lists every line between the two people exactly once, and is the same whether I walked back or forward to it.
+12. Each site that the descendant inherited from the ancestor arrives by exactly one line, and no other site arrives. So a relative is gray exactly when no line brings anything.
+13. A site that's lost on a line never returns further down it.
 
 ## Other rules
 - Today's villagers can be picked for a walk back, and the founders for a walk forward. Nobody else can.
@@ -32,7 +35,16 @@
 - m goes to the next star after the cursor in reading order, then further back, and then around again.
 - A step back or forward starts the cursor on the generation's first star in reading order. With no star, it's on whoever has the most colored sites, and then the most lines.
 - What "can still be found" of a founder is the share of their sites that anyone in the generation on show has, however many have it.
+- After a step, t opens the page of lines for a relative, gray or colored, and ends any animation. While picking, or on someone outside the family, it does nothing and the hints don't offer it.
+- On a line, everyone below the ancestor shows the set that they got from the person above. A site has the ancestor's color only if it came through everyone above on that line. Someone with no such site is gray, whatever other lines brought them.
+- A percentage on that page is of both of the person's sets, so a child has 50%. The total of all lines is rounded once.
+- Lines with the most ★ sites come first, then those that brought the most sites, then those that kept a piece for the most generations. A tie is read upward from the descendant, and at the first difference mother comes before father. Right and Left wrap around.
+- With two villagers, the page starts with the first one picked, unless only the other descends from the ancestor. If both do, Up or Down goes to the other's first line.
+- A site has a ★, in every row and on the set that carried it, if the line brings it to a shared stretch that meets in this ancestor.
+- Esc or t closes the page, and keeps the generation and the cursor. Space, Enter, b, f, m, 1, 2, 3, Tab and n close it and then act as usual, even if that's to do nothing. The help, and the keys that `--unattended` ignores, leave it on the same line.
+- The longest line, the hints and the help each fit 80 by 24. With colors or without, a kept site on a line is `█`, a lost one is `·` and a starred one is `★`.
 - Names recur across generations, but never within one, between parent and child, or for a founder or someone alive today.
 - With no colors and fewer than 36 rows, a card's column that has a piece in both sets is `█`. In a taller window each set has its own row of `▀`.
 - Any key closes the help, with or without Shift or Ctrl, and changes nothing else. Only q, Ctrl-C and Ctrl-Z keep their meaning there, and with `--unattended` they close it too.
+- A paste marker that's typed by hand isn't guarded against, even with `--unattended`. README.md says how to recover.
 - A smaller window than 80 by 24 shows a request for more room.
