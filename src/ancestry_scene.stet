@@ -161,7 +161,8 @@ fn summary(name: Str, depth: Depth, traced: Trace, ancestors: [Ancestor]) -> [Te
     if gray == 0 {
       "{pieces}, and each ancestor has some."
     } else {
-      "{pieces}, among {ancestors.size - gray} of them. {gray} left no trace."
+      givers = (ancestors.size - gray).with_noun("ancestor", "ancestors")
+      "{pieces}, among {givers}. {gray} left no trace."
     },
   ]
 }

@@ -77,7 +77,7 @@ fn expect_summary(history: Village, villager: Seat, depth: Depth) {
       + if gray == 0 {
         "and each ancestor has some."
       } else {
-        "among {people.size - gray} of them. {gray} left no trace."
+        "among {(people.size - gray).with_noun("ancestor", "ancestors")}. {gray} left no trace."
       }
 }
 
@@ -127,4 +127,9 @@ test "an ancestor who left just a site or two has still left a trace" {
   }
 
   expect shares.has(0) and shares.has(1) and shares.has(2)
+}
+
+test "the summary says that the pieces are among ancestors" {
+  expect build(invent.village(2), 0, 5, 0).summary[1]
+    == "Marco's chromosomes are in 30 pieces, among 14 ancestors. 8 left no trace."
 }

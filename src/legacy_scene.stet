@@ -183,8 +183,9 @@ fn summary(founder: Person, depth: Depth, cards: [Card], surviving: Size) -> [Te
     ]
   }
 
+  carry = if carriers == 0 { "none carries" } else { carriers.with_noun("carries", "carry") }
   [
-    "{later}, {founder.name} has {descendants.with_noun("descendant", "descendants")}, and {carriers.with_noun("carries", "carry")} a piece.",
+    "{later}, {founder.name} has {descendants.with_noun("descendant", "descendants")}, and {carry} a piece.",
     if surviving == 0 {
       "The family goes on, but every piece of {founder.name} has vanished for good."
     } else if surviving == 2 * site_count {

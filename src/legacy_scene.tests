@@ -98,7 +98,12 @@ fn expect_sentences(history: Village, founder: Seat, depth: Depth, cursor: Seat)
   }
 
   family = descendants.with_noun("descendant", "descendants")
-  carriers = people.count(each => each.sites_from(founder) > 0).with_noun("carries", "carry")
+  carriers = match people.count(each => each.sites_from(founder) > 0) {
+    0 => "none carries"
+    1 => "1 carries"
+    count => "{count} carry"
+  }
+
   expect shown.summary[0] == "{later}, {name} has {family}, and {carriers} a piece."
   surviving = count_surviving(people, founder)
   expect shown.summary[1] == match surviving {
@@ -158,4 +163,14 @@ test "a single site is still a piece" {
   for site in 0..kept { passed_down[site] = :mother }
   history.births[10][0].mother.shuffle = passed_down
   expect expect_sentences(history, 0, 10, cursor: each(0, 1)) == kept
+}
+
+test "a family with nothing left is told that none carries a piece" {
+  var history = village_with_children([:mother; 60], [:mother; 60])
+  for seat in 0..36 {
+    history.births[10][seat].mother = village.Inheritance { parent: 0, shuffle: [:father; 60] }
+    history.births[10][seat].father.parent = 3
+  }
+
+  expect build(history, 0, 10, 0).summary[0].ends_with("36 descendants, and none carries a piece.")
 }
