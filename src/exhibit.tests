@@ -155,3 +155,17 @@ test "--help says how to stop an unattended exhibit" with scenarios {
     expect usage.contains("--unattended") and usage.contains("SIGTERM")
   })
 }
+
+// README.md gives this limit, and this way to recover.
+test "after a typed paste marker, keys work again once the end marker is typed" with scenarios {
+  option = each("", "--unattended")
+  scenarios.run(program.main, autostart: false, () => {
+    var exhibit = Exhibit.start("--village 2 {option}")
+    for key in "\x1b[200~".chars { _ = exhibit.press("{key}") }
+    stuck = exhibit.screen()
+    expect exhibit.press("1bq\x03") == stuck and exhibit.process.exit_code() is none
+
+    for key in "\x1b[201~".chars { _ = exhibit.press("{key}") }
+    expect exhibit.press("1b").contains("1 generation back, Marco has 2 ancestors.")
+  })
+}
