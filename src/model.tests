@@ -54,3 +54,40 @@ pub fn tree_row(history: Village, from: Depth, person: Int, to: Depth) -> List<I
 
   row
 }
+
+// Someone below the ancestor on a line. Their strip has m or f for each site that came down the
+// line from the ancestor's mother's or father's set, and a dot for any other.
+pub data Heir { depth: Depth, strand: Strand, strip: Text }
+
+pub fn Heir.sites(self) -> Int { 60 - @strip.count(".") }
+
+// Returns a line for each place that the ancestor fills in the family tree, from the mother's side
+// to the father's. Each runs from the ancestor's child down.
+pub fn lines(
+  history: Village,
+  top: Depth,
+  ancestor: Int,
+  bottom: Depth,
+  descendant: Int,
+) -> List<List<Heir>> {
+  tree = List.filled_by(top + 1, depth => tree_row(history, bottom, descendant, max(depth, bottom)))
+  var found = List<List<Heir>>()
+  for top_place, seat in tree[top] {
+    if seat != ancestor { continue }
+    var line = List<Heir>(), place = top_place, sets = ["m".repeat(60), "f".repeat(60)]
+    for depth in reverse bottom..top {
+      strand = Strand { seat: tree[depth][place / 2], side: Side.all[place % 2] }
+      birth = history.births[depth][strand.seat]
+      shuffle = if strand.side is :mother { birth.mother.shuffle } else { birth.father.shuffle }
+      strip = List.filled_by(60, site => sets[Int(shuffle[site])][site..site + 1]).join("")
+      line.push(Heir { depth, strand, strip })
+      sets = [".".repeat(60), ".".repeat(60)]
+      sets[place % 2] = strip
+      place /= 2
+    }
+
+    found.push(line)
+  }
+
+  found
+}
