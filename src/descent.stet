@@ -1,6 +1,7 @@
 // Finds each line of descent between two people, and what came down it.
 import arrays
 import ./genome { Side, Site, site_count }
+import ./kinship { Sites }
 import ./village { Depth, Seat, Strand, Village }
 
 // Someone in the generation at depth `top`, and someone in the later one at depth `bottom`.
@@ -19,8 +20,23 @@ pub data Line { links: List<Link> } where links.size > 0
 
 pub fn Line.end(self) -> read Link { @links[@links.size - 1] }
 
+// `meetings` has the descendant's sites that meet another villager's in the ancestor.
+pub fn Line.has_star(self, meetings: Sites, site: Site) -> Bool {
+  @end().kept[site] is not none and meetings.has(@end().strand.side, site)
+}
+
+// Lists the lines in the order that a visitor sees them. The sort leaves ties as they were.
+pub fn ranked(history: Village, pair: Pair, meetings: Sites) -> List<Line> {
+  lines(history, pair).sorted_by(line => {
+    stars =
+      List.filled_by(site_count, site => line.has_star(meetings, site)).count(is_star => is_star)
+    generations = line.links.count(link => link.sites() > 0)
+    (-stars, -line.end().sites(), -generations)
+  })
+}
+
 // Read upward from the descendant, a line through a mother comes before one through a father.
-pub fn lines(history: Village, pair: Pair) -> List<Line> {
+fn lines(history: Village, pair: Pair) -> List<Line> {
   lines_into(history, pair, pair.bottom, Strand { seat: pair.descendant, side: :mother })
     + lines_into(history, pair, pair.bottom, Strand { seat: pair.descendant, side: :father })
 }

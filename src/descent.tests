@@ -47,3 +47,33 @@ test "no line leads to someone outside the family" {
     expect lines(history, pair).size == tree.count(seat => seat == ancestor)
   }
 }
+
+fn expect_order(history: Village, pair: Pair, other: Seat?) {
+  meetings = other.map(
+    seat => kinship.sites_meeting_in(history, pair.descendant, seat, pair.top, pair.ancestor)
+  ) else Sites {}
+  found = model.lines(history, pair.top, pair.ancestor, pair.bottom, pair.descendant)
+  expect ranked(history, pair, meetings)
+      .map(line => (line.heirs(), List.filled_by(60, site => line.has_star(meetings, site))))
+    == model.in_order(history, found, other)
+}
+
+test "lines are ordered by sites, then by generations, then mother first" (sample: Sample) {
+  history = invent.village(sample.seed)
+  expect_order(history, sample.pair(history), none)
+}
+
+test "wherever two villagers meet, the lines have the model's stars, and those come first" (
+  seed: Int,
+  own: Seat,
+  apart: Seat,
+  stretch: u8,
+) {
+  history = invent.village(seed)
+  other: Seat = (own + max(apart, 1)) % 36
+  stretches = kinship.shared_stretches(history, own, other)
+  if stretches.is_empty() { return }
+  place = stretches[Int(stretch) % stretches.size].meeting
+  pair = Pair { top: place.depth, ancestor: place.strand.seat, bottom: 0, descendant: own }
+  expect_order(history, pair, other)
+}

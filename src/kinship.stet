@@ -1,4 +1,5 @@
 // Finds the stretches that two of today's villagers share, and the ancestors in whom they meet.
+import arrays
 import ./genome { Side, Site, site_count }
 import ./pieces { Piece }
 import ./village { Depth, Seat, Strand, Village, founding_depth, true_origin }
@@ -33,6 +34,29 @@ pub fn meeting(history: Village, a: Strand, b: Strand, site: Site) -> Meeting? {
   }
 
   none
+}
+
+// Some of the sites on a person's two sets.
+pub data Sites { sets: [[Bool; site_count]; 2] = [[false; site_count]; 2] }
+
+pub fn Sites.has(self, side: Side, site: Site) -> Bool { @sets[Int(side)][site] }
+
+// The sites of the villager `own` that meet either of `other`'s sets in this person.
+pub fn sites_meeting_in(
+  history: Village,
+  own: Seat,
+  other: Seat,
+  depth: Depth,
+  seat: Seat,
+) -> Sites {
+  Sites {
+    sets: arrays.map(Side.all, side => arrays.filled_by(site => Side.all.any(theirs => {
+      (a, b) = (Strand { seat: own, side }, Strand { seat: other, side: theirs })
+      meeting(history, a, b, site) is some(found)
+        and found.depth == depth
+        and found.strand.seat == seat
+    }))),
+  }
 }
 
 // The sites from `start` up to `end`, on one set of the first villager's and one of the second's.

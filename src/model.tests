@@ -1,7 +1,7 @@
 // A slow and obvious model for the tests. The program follows sites back in time, so this goes the
 // other way: it labels one generation's chromosomes and copies the labels down, as the births did.
 import ./genome { Side }
-import ./village { Depth, Inheritance, Strand, Village }
+import ./village { Depth, Inheritance, Seat, Strand, Village }
 
 // The label at each site of one person's two sets.
 pub data Labels { mother: List<Strand>, father: List<Strand> }
@@ -90,4 +90,39 @@ pub fn lines(
   }
 
   found
+}
+
+// Which sites of the set at the end of this line meet the other villager's in the ancestor. Labels
+// that agree at the ancestor's generation, and not at the next, have met there.
+pub fn stars(history: Village, line: [Heir], other: Int) -> List<Bool> {
+  (top, end) = (Depth(line[0].depth + 1), line[line.size - 1])
+  (there, below) = (copy_down(history, top, 0), copy_down(history, top - 1, 0))
+  List.filled_by(
+    60,
+    site => end.strip[site] != '.' and Side.all.any(theirs => {
+      there[end.strand.seat].on(end.strand.side)[site] == there[other].on(theirs)[site]
+        and below[end.strand.seat].on(end.strand.side)[site] != below[other].on(theirs)[site]
+    }),
+  )
+}
+
+// The same lines in the order of the page, each with its stars.
+pub fn in_order(
+  history: Village,
+  found: [List<Heir>],
+  other: Seat?,
+) -> List<(List<Heir>, List<Bool>)> {
+  starred = found.map(line => match other {
+    some(seat) if line[line.size - 1].sites() > 0 => (copy line, stars(history, line, seat))
+    else => (copy line, List.filled(60, false))
+  })
+
+  starred.sorted_by(
+    ((line, marks)) => (
+      marks.count(is_star => not is_star),
+      60 - line[line.size - 1].sites(),
+      line.count(heir => heir.sites() == 0),
+      line.reversed().map(heir => heir.strand.side is :father),
+    )
+  )
 }
