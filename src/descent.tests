@@ -1,15 +1,6 @@
 import ./invent
 import ./model { Heir }
-
-// Any two generations, and someone in the later one with any of their ancestors in the earlier.
-data Sample { seed: Int, depths: (Depth, Depth), descendant: Seat, place: u16 }
-
-fn Sample.pair(self, history: Village) -> Pair {
-  top = max(max(@depths.0, @depths.1), 1)
-  bottom = min(min(@depths.0, @depths.1), top - 1)
-  tree = model.tree_row(history, bottom, @descendant, top)
-  Pair { top, ancestor: tree[Int(@place) % tree.size], bottom, descendant: @descendant }
-}
+import ./samples { Comparison, Kin }
 
 fn Line.heirs(self) -> List<Heir> {
   @links.map(link => Heir {
@@ -19,16 +10,16 @@ fn Line.heirs(self) -> List<Heir> {
   })
 }
 
-test "the lines, and what each person on them kept, are the model's" (sample: Sample) {
-  history = invent.village(sample.seed)
-  pair = sample.pair(history)
+test "the lines, and what each person on them kept, are the model's" (kin: Kin) {
+  history = invent.village(kin.seed)
+  pair = kin.pair(history)
   expect lines(history, pair).map(line => line.heirs())
     == model.lines(history, pair.top, pair.ancestor, pair.bottom, pair.descendant)
 }
 
-test "each inherited site arrives by one line, and no other arrives" (sample: Sample) {
-  history = invent.village(sample.seed)
-  pair = sample.pair(history)
+test "each inherited site arrives by one line, and no other arrives" (kin: Kin) {
+  history = invent.village(kin.seed)
+  pair = kin.pair(history)
   ends = lines(history, pair).map(line => line.end())
   labels = model.copy_down(history, pair.top, pair.bottom)[pair.descendant]
   for side in Side.all {
@@ -58,22 +49,14 @@ fn expect_order(history: Village, pair: Pair, other: Seat?) {
     == model.in_order(history, found, other)
 }
 
-test "lines are ordered by sites, then by generations, then mother first" (sample: Sample) {
-  history = invent.village(sample.seed)
-  expect_order(history, sample.pair(history), none)
+test "lines are ordered by sites, then by generations, then mother first" (kin: Kin) {
+  history = invent.village(kin.seed)
+  expect_order(history, kin.pair(history), none)
 }
 
 test "wherever two villagers meet, the lines have the model's stars, and those come first" (
-  seed: Int,
-  own: Seat,
-  apart: Seat,
-  stretch: u8,
+  comparison: Comparison,
 ) {
-  history = invent.village(seed)
-  other: Seat = (own + max(apart, 1)) % 36
-  stretches = kinship.shared_stretches(history, own, other)
-  if stretches.is_empty() { return }
-  place = stretches[Int(stretch) % stretches.size].meeting
-  pair = Pair { top: place.depth, ancestor: place.strand.seat, bottom: 0, descendant: own }
-  expect_order(history, pair, other)
+  history = invent.village(comparison.seed)
+  expect_order(history, comparison.pair(history) else return, comparison.other())
 }
