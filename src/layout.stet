@@ -11,6 +11,7 @@ const max_width = 150
 
 const strip_title_width = 14
 const chromosome_gap = 2
+const line_title_width = 17
 const card_rows = population / seats_per_row
 
 // A column or a half row. Any window is far smaller than this, so adding to one can't overflow.
@@ -87,5 +88,13 @@ pub fn Layout.card_column(self, site: Site) -> Int { site * @card_width() / site
 pub fn Layout.strip_columns(self, site: Site) -> (Int, Int) {
   room = @width - strip_title_width - (chromosome_starts.size - 1) * chromosome_gap
   start = @left + strip_title_width + genome.chromosome_of(site) * chromosome_gap
+  (start + site * room / site_count, start + (site + 1) * room / site_count)
+}
+
+// The same for a strip on a line of descent. Its title is longer, so the chromosomes are just a
+// column apart, and in the narrowest window the last site takes the margin.
+pub fn Layout.line_columns(self, site: Site) -> (Int, Int) {
+  room = max(@width - line_title_width - (chromosome_starts.size - 1), site_count)
+  start = @left + line_title_width + genome.chromosome_of(site)
   (start + site * room / site_count, start + (site + 1) * room / site_count)
 }

@@ -21,3 +21,16 @@ test "each site of a strip has columns of its own, at any width" {
 
   expect used == layout.left + layout.width
 }
+
+test "each site on a line of descent has columns of its own, inside the window" {
+  columns = each(80..160)
+  layout = Layout.fit(columns, 24) else panic("it fits")
+  var used = layout.left + "1875 Astrid 100% ".size
+  for site in 0..site_count {
+    (from, to) = layout.line_columns(site)
+    expect from == used + Int(site is 25 | 45) and from < to
+    used = to
+  }
+
+  expect used <= columns
+}

@@ -30,6 +30,11 @@ pub fn empty(site: Site) -> Color {
 
 pub fn color(ink: Ink, site: Site) -> Color { to_color(ink_rgb(ink, site)) }
 
+// On a line of descent, the styles of a solid site and of a dot where one was lost.
+pub fn kept(ink: Ink, site: Site) -> Style { Style { color: color(ink, site), background: page } }
+
+pub fn lost(site: Site) -> Style { Style { ..muted, background: empty(site) } }
+
 // A band's text is cut out of its color by reverse video, which works with no colors too. An
 // unshared band is then left blank.
 pub fn band(ink: Ink?, site: Site, is_faded: Bool) -> Style {
