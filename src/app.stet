@@ -1,5 +1,7 @@
 // What the visitor is looking at, and what they can do. This module knows nothing about the screen.
 import ./ancestry_scene
+import ./descent { Pair }
+import ./descent_scene { Descent }
 import ./flight { Flight }
 import ./invent
 import ./kinship
@@ -37,6 +39,8 @@ pub type App {
   pub readonly companion: Seat? = none,
   // The step that's being animated. Everything else already describes where it ends.
   pub readonly flight: Flight? = none,
+  // The page of lines, if it's open. It covers the generation, and leaves all of the above alone.
+  pub readonly descent: Descent? = none,
   pub shows_help: Bool = false,
 }
   // Nobody is compared with themselves.
@@ -111,6 +115,7 @@ spec fn App.is_at_first_star(self) -> Bool {
 pub fn App.step_back(edit self) {
   claim if @depth != old @depth { @is_at_first_star() }
 
+  @close_lines()
   if @depth == founding_depth or @needs_companion() { return }
   departure = Flight.new(@history.value, @depth, @scene(), :to_parents)
   @go_to(@depth + 1)
@@ -120,6 +125,7 @@ pub fn App.step_back(edit self) {
 pub fn App.step_forward(edit self) {
   claim if @depth != old @depth { @is_at_first_star() }
 
+  @close_lines()
   if @depth == 0 { return }
   @go_to(@depth - 1)
   @flight = Flight.new(@history.value, @depth, @scene(), :to_children)
@@ -138,6 +144,7 @@ pub fn App.go_to_next_meeting(edit self) {
     }
   }
 
+  @close_lines()
   first = @companion else return
   stretches = kinship.shared_stretches(@history.value, first, @picked)
   places = stretches.map(stretch => (stretch.meeting.depth, stretch.meeting.strand.seat)).sorted()
@@ -160,6 +167,39 @@ pub fn App.go_to_next_meeting(edit self) {
   @cursor = seat
 }
 
+// Pairs the person at the cursor with each picked person to whom a line joins them, in the order in
+// which those were picked.
+fn App.relatives(self) -> List<Pair> {
+  if @is_picking() { return [] }
+  pairs: List<Pair> = if @story is :legacy {
+    [Pair { top: founding_depth, ancestor: @picked, bottom: @depth, descendant: @cursor }]
+  } else {
+    villagers: List<Seat> = if @companion is some(first) { [first, @picked] } else { [@picked] }
+    villagers.map(descendant => Pair { top: @depth, ancestor: @cursor, bottom: 0, descendant })
+  }
+
+  pairs.filter(
+    pair => @history.value.lines(pair.bottom, pair.top, pair.ancestor)[pair.descendant] > 0
+  )
+}
+
+pub fn App.can_open_lines(self) -> Bool { not @relatives().is_empty() }
+
+pub fn App.open_lines(edit self) {
+  if @relatives().first() is some(pair) { @show_lines(pair) }
+}
+
+fn App.show_lines(edit self, pair: Pair) {
+  other: Seat? = if @companion == pair.descendant { @picked } else { @companion }
+  (@descent, @flight) = (Descent.of(@history.value, pair, other), none)
+}
+
+pub fn App.turn_lines(edit self, lines: i8) {
+  if edit @descent is some(page) { page.turn(lines) }
+}
+
+pub fn App.close_lines(edit self) { @descent = none }
+
 pub fn App.animate(edit self) {
   edit current = @flight else return
   current.advance()
@@ -169,6 +209,7 @@ pub fn App.animate(edit self) {
 fn App.go_to(edit self, depth: Depth) {
   claim @is_at_first_star()
 
+  @close_lines()
   @depth = depth
   @flight = none
   @cursor = if @is_picking() { @picked } else { @scene().most_notable() }

@@ -22,6 +22,7 @@ const keys = [
   ("Space", "go on, or use b for back in time and f for forward"),
   ("1 2 3", "follow one villager, two villagers or a founder"),
   ("m", "with two villagers, jump to the next meeting"),
+  ("t", "after a step, trace a relative's lines and see where they lost pieces"),
   ("Esc", "pick again"),
 ]
 

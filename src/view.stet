@@ -3,7 +3,9 @@ import colors { ColorSupport }
 import extra/term_ui as ui
 import extra/tui { Frame }
 import ./app { App, Story }
+import ./descent_scene { Descent }
 import ./draw
+import ./draw_descent
 import ./flight
 import ./help
 import ./layout { Layout, min_columns, min_rows }
@@ -33,10 +35,7 @@ fn handle_keys(edit app: App, setup: Setup) {
   if app.shows_help { return close_help_at_any_key(edit app, setup) }
   if setup.is_unattended { ui.intercept_keys(is_exit_key) }
 
-  if ui.is_pressed(:left) { app.move_cursor(:left) }
-  if ui.is_pressed(:right) { app.move_cursor(:right) }
-  if ui.is_pressed(:up) { app.move_cursor(:up) }
-  if ui.is_pressed(:down) { app.move_cursor(:down) }
+  if app.descent is none { handle_card_keys(edit app) } else { handle_line_keys(edit app) }
   if ui.is_pressed(:char(' ')) or ui.is_pressed(:enter) { app.go_on() }
   if is_typed('b') { app.step_back() }
   if is_typed('f') { app.step_forward() }
@@ -45,9 +44,23 @@ fn handle_keys(edit app: App, setup: Setup) {
   if ui.is_pressed(:char('2')) { app.begin(:relatives) }
   if ui.is_pressed(:char('3')) { app.begin(:legacy) }
   if ui.is_pressed(:tab) { app.begin(Story.all[(Int(app.story) + 1) % Story.all.size]) }
-  if ui.is_pressed(:escape) { app.pick_again() }
   if not setup.is_unattended and is_typed('n') { app.move_to_village(random_seed()) }
   if ui.is_pressed(:char('?')) or is_typed('h') { app.shows_help = true }
+}
+
+fn handle_card_keys(edit app: App) {
+  if ui.is_pressed(:left) { app.move_cursor(:left) }
+  if ui.is_pressed(:right) { app.move_cursor(:right) }
+  if ui.is_pressed(:up) { app.move_cursor(:up) }
+  if ui.is_pressed(:down) { app.move_cursor(:down) }
+  if ui.is_pressed(:escape) { app.pick_again() }
+  if is_typed('t') { app.open_lines() }
+}
+
+fn handle_line_keys(edit app: App) {
+  if ui.is_pressed(:left) { app.turn_lines(-1) }
+  if ui.is_pressed(:right) { app.turn_lines(1) }
+  if ui.is_pressed(:escape) or is_typed('t') { app.close_lines() }
 }
 
 // Only q, Ctrl-C and Ctrl-Z keep their meaning, if they have one.
@@ -85,8 +98,13 @@ fn draw_screen(edit frame: Frame, app: App, setup: Setup) {
   }
 
   draw_stories(edit frame, layout, app.story)
-  draw.timeline(edit frame, layout, app.depth)
-  draw.scene(edit frame, layout, app.scene(), app.cursor, app.flight, setup.terminal)
+  if app.descent is some(descent) {
+    draw_descent.draw(edit frame, layout, descent.page(app.history.value))
+  } else {
+    draw.timeline(edit frame, layout, app.depth)
+    draw.scene(edit frame, layout, app.scene(), app.cursor, app.flight, setup.terminal)
+  }
+
   draw_keys(edit frame, layout, keys(app, setup))
 }
 
@@ -106,6 +124,21 @@ fn draw_stories(edit frame: Frame, layout: Layout, current: Story) {
 
 // The keys that are most useful now.
 fn keys(app: App, setup: Setup) -> List<(Str, Str)> {
+  var hints = if app.descent is some(descent) { line_keys(descent) } else { card_keys(app, setup) }
+  hints.push(("?", "help"))
+  if not setup.is_unattended { hints.push(("q", "quit")) }
+  hints
+}
+
+fn line_keys(descent: Descent) -> List<(Str, Str)> {
+  var hints = List<(Str, Str)>()
+  if descent.lines.size > 1 { hints.push(("←→", "other lines")) }
+  hints.push(("Esc", "close"))
+  hints
+}
+
+// With two villagers, these leave no column to spare in the narrowest window.
+fn card_keys(app: App, setup: Setup) -> List<(Str, Str)> {
   var hints: List<(Str, Str)> = if app.needs_companion() {
     [("←↑↓→", "choose"), ("Space", "pick")]
   } else if app.is_picking() {
@@ -115,11 +148,10 @@ fn keys(app: App, setup: Setup) -> List<(Str, Str)> {
   }
 
   if app.companion is not none { hints.push(("m", "meeting")) }
+  if app.can_open_lines() { hints.push(("t", "line")) }
   is_underway = app.companion is not none or not app.is_picking()
   if is_underway { hints.push(("Esc", "pick again")) }
   if not is_underway and not setup.is_unattended { hints.push(("n", "new village")) }
-  hints.push(("?", "help"))
-  if not setup.is_unattended { hints.push(("q", "quit")) }
   hints
 }
 

@@ -9,8 +9,10 @@ import ./scene { Scene }
 import ./screen { Screen, Window }
 import ./village { Depth, Seat, Village }
 
+const up = "\x1b[A"
 const down = "\x1b[B"
 const right = "\x1b[C"
+const left = "\x1b[D"
 
 type Visit { app: App, setup: Setup, session: ui.Session }
 
@@ -209,7 +211,7 @@ test "any other key closes the help, with any modifiers, and changes nothing els
   is_unattended: Bool,
 ) {
   var visit = Visit.new(is_unattended: is_unattended)
-  before = visit.press(each("", "b" + right, "2 m", "3f"))
+  before = visit.press(each("", "b" + right, "2 m", "3f", "bbbbbt" + right))
   _ = visit.press("?")
   visit.session.send_event(:key(key, mods))
   expect (visit.render().runs() == before.runs()) == (is_unattended or not is_way_out(key, mods))
@@ -258,7 +260,7 @@ test "the hints, the help and a small window offer q and n only if they work" {
   }
 }
 
-type KeyIndex = Int where 0 <= it < 16
+type KeyIndex = Int where 0 <= it < 18
 
 // One of `action_keys`, or a change of the window's size, or a pause of some frames.
 type Action = key(KeyIndex) | resize(u8, u8) | pause(u8)
@@ -277,9 +279,11 @@ const action_keys = [
   "\x1b",
   "n",
   "?",
-  "\x1b[A",
+  "t",
+  up,
   down,
   right,
+  left,
 ]
 
 test "no keys or window sizes break the exhibit" (seed: Int, actions: List<Action>) {
@@ -302,7 +306,7 @@ type Bursts = List<Burst> where it.size <= 3
 
 test "no other bytes break it either, at any point of any story" (typed: Bursts) {
   var visit = Visit.new()
-  _ = visit.press(each("", "bbb", "2 m", "3ff", "?"))
+  _ = visit.press(each("", "bbb", "2 m", "3ff", "?", "bbbt"))
   for keys in typed {
     expect visit.press(keys).text().contains("Ancestors Who Left No Trace")
   }
@@ -416,4 +420,162 @@ test "each story follows its pick while the visitor looks around, and steps both
     :tab,
     :one,
   ])
+}
+
+// The rows of a line of descent, without the second of the ancestor's.
+fn people_on(frame: Frame) -> List<Text> {
+  frame.text().lines().filter_map(line => {
+    [year, name, share, ..] = line.words().list() else return none
+    if year.to_int() is not none and share.ends_with("%") { "{year} {name} {share}" } else { none }
+  })
+}
+
+// The same on one line, without the years.
+fn shares_on(frame: Frame) -> Text { people_on(frame).map(person => person[5..]).join(", ") }
+
+fn has_line(frame: Frame, text: Str) -> Bool {
+  frame.text().lines().any(line => line.trim() == text)
+}
+
+fn hints_on(frame: Frame) -> Text { Screen.of(frame).line(23) }
+
+test "t shows Astrid's three lines to Marco" {
+  var visit = Visit.new(2)
+  before = visit.press("bbbbb")
+  expect ui.highlighted_text(before).contains("Astrid")
+
+  first = visit.press(each("t", "T"))
+  expect has_line(first, "Line 1 of 3 from Astrid to Marco.")
+  expect has_line(first, "Lines that brought something: 2 of 3, with 28% in all.")
+  expect people_on(first).join(", ")
+    == "1875 Astrid 100%, 1900 Seth 50%, 1925 Hazel 43%, 1950 Isla 28%, 1975 Tariq 19%, 2000 Marco 19%"
+  expect has_line(first, "19% of Marco's chromosomes came down this line.")
+
+  second = visit.press(right)
+  expect shares_on(second) == "Astrid 100%, Karim 50%, Petra 26%, Basil 9%, Mina 9%, Marco 9%"
+  seen = Screen.of(second)
+  marco = seen.find_line("2000 Marco")
+  expect seen.line(marco).ends_with(" {"·".repeat(25)} ·····███████████···· {"·".repeat(15)}")
+  for site in 30..41 {
+    (column, _) = seen.layout.line_columns(site)
+    expect seen.rows[marco][column] == seen.rows[seen.find_line("1875 Astrid") + 1][column]
+    expect seen.rows[marco][column].style.color == palette.color(:rainbow(:father), site)
+  }
+
+  third = visit.press(right)
+  expect shares_on(third) == "Astrid 100%, Karim 50%, Helga 23%, Ivy 12%, Mina 10%, Marco 0%"
+  expect Screen.of(third).rows[marco][1].style == palette.name(:gray)
+  expect has_line(third, "On this line, the last piece ended with Mina, born in 1975.")
+
+  expect visit.press(right).runs() == first.runs() and visit.press(left).runs() == third.runs()
+  expect visit.press(each("\x1b", "t", "T")).runs() == before.runs()
+}
+
+test "none of a gray ancestor's lines brought anything" {
+  var visit = Visit.new(2)
+  first = visit.press("bbbbb" + up.repeat(4) + "t")
+  expect has_line(first, "No line brought anything.")
+  expect shares_on(first) == "Mina 100%, Kira 50%, Helga 17%, Ivy 4%, Mina 4%, Marco 0%"
+  expect shares_on(visit.press(right))
+    == "Mina 100%, Kira 50%, Petra 28%, Basil 22%, Mina 5%, Marco 0%"
+  third = visit.press(right)
+  expect shares_on(third) == "Mina 100%, Leo 50%, Malik 19%, Rufus 3%, Tariq 3%, Marco 0%"
+  expect has_line(third, "On this line, the last piece ended with Tariq, born in 1975.")
+}
+
+test "a founder's lines to a gray descendant go by how long they kept a piece" {
+  var visit = Visit.new(2)
+  expect has_line(
+    visit.press("3" + down + "fffff" + down + left + "t"),
+    "No line brought anything.",
+  )
+  expect people_on(visit.render()).has("1800 Erin 3%")
+  for last in ["Erin, born in 1800", "Keiko, born in 1775", "Tomas, born in 1750"] {
+    expect has_line(visit.render(), "On this line, the last piece ended with {last}.")
+    _ = visit.press(right)
+  }
+
+  expect shares_on(visit.press(left))
+    == "Anouk 100%, Vera 50%, Tomas 5%, Kira 0%, Erin 0%, Pablo 0%"
+}
+
+fn Visit.point_at(edit self, name: Str) -> Frame {
+  seat = @app.history.people[@app.depth].find_where(person => person.name == name)
+    else panic("no {name}")
+  @press(right.repeat((seat - @app.cursor).floor_mod(36)))
+}
+
+test "Elias's 225 lines to Marco are the same from either end" {
+  var back = Visit.new(2), forward = Visit.new(2)
+  first = back.press("b".repeat(12) + "t")
+  expect has_line(first, "Line 1 of 225 from Elias to Marco.")
+  expect has_line(first, "Lines that brought something: 6 of 225, with 23% in all.")
+  expect shares_on(first)
+    == "Elias 100%, Levi 50%, Isla 30%, Sami 29%, Ian 24%, Asher 21%, Said 17%, Astrid 9%, Karim 9%, Petra 8%, Basil 8%, Mina 8%, Marco 8%"
+  expect has_line(first, "8% of Marco's chromosomes came down this line.")
+  expect hints_on(first) == "←→ other lines  Esc close  ? help  q quit"
+
+  last = back.press(left)
+  expect has_line(last, "Line 225 of 225 from Elias to Marco.")
+  expect has_line(last, "On this line, the last piece ended with Rufus, born in 1775.")
+
+  _ = forward.press("3")
+  _ = forward.point_at("Elias")
+  _ = forward.press("f".repeat(12))
+  _ = forward.point_at("Marco")
+  _ = forward.press("t")
+  for _ in 0..225 {
+    expect Screen.of(forward.render()).rows[1..] == Screen.of(back.press(right)).rows[1..]
+    _ = forward.press(right)
+  }
+}
+
+test "t works, and is offered, just for a relative after a step" (seed: Int, steps: Depth) {
+  var visit = Visit.new(seed)
+  _ = visit.press(each("1", "2", "2 ", "3"))
+  step = if visit.app.story is :legacy { "f" } else { "b" }
+  _ = visit.press(step.repeat(steps))
+  for _ in 0..36 {
+    before = visit.press(right)
+    works = not visit.app.is_picking()
+      and visit.app.scene().cards[visit.app.cursor].standing is :gray | :colored
+    expect hints_on(before).contains("  t line  ") == works and hints_on(before).ends_with("q quit")
+    expect visit.press("t").text().contains("Line 1 of ") == works
+    expect (if works { visit.press("t") } else { visit.render() }).runs() == before.runs()
+  }
+}
+
+test "t opens the page while pieces are flying" {
+  var visit = Visit.new(2)
+  visit.session.send_keys("bbbbb")
+  _ = visit.render()
+  expect visit.app.flight is not none
+  visit.session.send_keys("t")
+  expect has_line(visit.render(), "Line 1 of 3 from Astrid to Marco.")
+  expect visit.session.next_timeout() is none
+}
+
+test "the other keys close the page, and then act as usual" {
+  lead_in = each("b", "bbbbb", "b".repeat(12), "2 bbbbb", "3f", "3" + down + "f".repeat(12))
+  key = each(" ", "\r", "b", "f", "m", "1", "2", "3", "\t")
+  var traced = Visit.new(2), usual = Visit.new(2)
+  expect traced.press(lead_in + "t").text().contains("Line 1 of ")
+  expect traced.press(right + key).runs() == usual.press(lead_in + key).runs()
+}
+
+test "n and q work from the page too" {
+  var visit = Visit.new(0)
+  expect visit.press("btn").text().contains("Pick one") and visit.app.seed != 0
+  _ = visit.press("btq")
+  expect visit.session.has_quit()
+}
+
+test "the help explains t, and all of it fits the smallest window" {
+  var visit = Visit.new(2)
+  frame = visit.press("bt?")
+  expect has_line(
+    frame,
+    "t      after a step, trace a relative's lines and see where they lost pieces",
+  )
+  expect has_line(frame, "Ashmere is village 2. Press any key to go back.")
 }
