@@ -189,6 +189,18 @@ pub fn App.open_lines(edit self) {
   if @relatives().first() is some(pair) { @show_lines(pair) }
 }
 
+pub fn App.can_switch_villager(self) -> Bool { @other_villagers_pair() is not none }
+
+pub fn App.switch_villager(edit self) {
+  if @other_villagers_pair() is some(pair) { @show_lines(pair) }
+}
+
+// There is one only if the page is open, and both villagers descend from its ancestor.
+fn App.other_villagers_pair(self) -> Pair? {
+  page = try @descent
+  @relatives().first_where(pair => pair != page.pair)
+}
+
 fn App.show_lines(edit self, pair: Pair) {
   other: Seat? = if @companion == pair.descendant { @picked } else { @companion }
   (@descent, @flight) = (Descent.of(@history.value, pair, other), none)

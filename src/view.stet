@@ -60,6 +60,7 @@ fn handle_card_keys(edit app: App) {
 fn handle_line_keys(edit app: App) {
   if ui.is_pressed(:left) { app.turn_lines(-1) }
   if ui.is_pressed(:right) { app.turn_lines(1) }
+  if ui.is_pressed(:up) or ui.is_pressed(:down) { app.switch_villager() }
   if ui.is_pressed(:escape) or is_typed('t') { app.close_lines() }
 }
 
@@ -124,15 +125,21 @@ fn draw_stories(edit frame: Frame, layout: Layout, current: Story) {
 
 // The keys that are most useful now.
 fn keys(app: App, setup: Setup) -> List<(Str, Str)> {
-  var hints = if app.descent is some(descent) { line_keys(descent) } else { card_keys(app, setup) }
+  var hints = if app.descent is some(descent) {
+    line_keys(app, descent)
+  } else {
+    card_keys(app, setup)
+  }
+
   hints.push(("?", "help"))
   if not setup.is_unattended { hints.push(("q", "quit")) }
   hints
 }
 
-fn line_keys(descent: Descent) -> List<(Str, Str)> {
+fn line_keys(app: App, descent: Descent) -> List<(Str, Str)> {
   var hints = List<(Str, Str)>()
   if descent.lines.size > 1 { hints.push(("←→", "other lines")) }
+  if app.can_switch_villager() { hints.push(("↑↓", "other villager")) }
   hints.push(("Esc", "close"))
   hints
 }

@@ -579,3 +579,73 @@ test "the help explains t, and all of it fits the smallest window" {
   )
   expect has_line(frame, "Ashmere is village 2. Press any key to go back.")
 }
+
+// For each row of a line of descent, the sites that have a star.
+fn stars_on(frame: Frame) -> List<List<Int>> {
+  seen = Screen.of(frame)
+  top = seen.find_line(people_on(frame)[0][..5])
+  seen.rows[top..top + people_on(frame).size + 1].map(row => {
+    List
+      .filled_by(60, site => Int(site))
+      .filter(site => row[seen.layout.line_columns(site).0].glyph == '★')
+  })
+}
+
+test "Down goes from Levi's lines to Marco to those to Maud, and both have the stars" {
+  var visit = Visit.new(2)
+  marco = visit.press("2 bbbbbt")
+  expect has_line(marco, "Line 1 of 2 from Levi to Marco.")
+  expect shares_on(marco) == "Levi 100%, Vik 50%, Aziz 31%, Ivy 21%, Mina 13%, Marco 7%"
+  expect hints_on(marco) == "←→ other lines  ↑↓ other villager  Esc close  ? help  q quit"
+  expect not visit.press(right).text().contains("★")
+
+  switch = each(up, down)
+  maud = visit.press(switch)
+  expect has_line(maud, "Line 1 of 2 from Levi to Maud.")
+  expect shares_on(maud) == "Levi 100%, Bo 50%, Fiona 37%, Ada 21%, Joel 14%, Maud 13%"
+  expect not visit.press(right).text().contains("★")
+  expect visit.press(switch).runs() == marco.runs()
+
+  both: List<Int> = [46, 47]
+  for frame in [marco, maud] {
+    expect stars_on(frame) == [both, [], both, both, both, both, both]
+  }
+}
+
+test "a line with stars comes before one that brought more" {
+  var visit = Visit.new(2)
+  expect is_at_star(visit.press("2 bbbbbt" + down + "m"), "Lena", 1875)
+  expect is_at_star(visit.press("mm"), "Rita", 1850)
+  first = visit.press("t" + down)
+  expect has_line(first, "Line 1 of 5 from Rita to Maud.")
+  expect has_line(first, "10% of Maud's chromosomes came down this line.")
+  expect has_line(first, "Lines that brought something: 3 of 5, with 28% in all.")
+  expect stars_on(first)[2..].all(sites => sites.size == 8)
+
+  second = visit.press(right)
+  expect has_line(second, "13% of Maud's chromosomes came down this line.")
+  expect not second.text().contains("★")
+}
+
+test "the page starts with the first villager who descends, and switches only if both do" (
+  seed: Int,
+  steps: Depth,
+) {
+  var visit = Visit.new(seed)
+  _ = visit.press("2 b" + "b".repeat(steps))
+  (history, depth) = (visit.app.history.value, visit.app.depth)
+  for _ in 0..36 {
+    _ = visit.press(right)
+    names = [0, 6]
+      .filter(seat => model.tree_row(history, 0, seat, depth).has(visit.app.cursor))
+      .map(seat => history.people[0][seat].name)
+    if names.is_empty() { continue }
+
+    first = visit.press("t")
+    expect first.text().contains(" to {names[0]}.")
+    expect hints_on(first).contains("↑↓") == (names.size == 2)
+    expect visit.press(down).text().contains(" to {names[names.size - 1]}.")
+    expect visit.press(up).runs() == first.runs()
+    _ = visit.press("t")
+  }
+}
