@@ -124,7 +124,7 @@ const attempts = "qQnN\x03\x1a\x1b[113;2u\x1b[99;5u\x1b[122;5u\x1b[27;5;99~\x04\
 
 test "no key gets out of an unattended exhibit, wherever the visitor is" with scenarios {
   // The attempts follow at once, so they come in the middle of any step.
-  lead_in = each("", "b", "2", "2 b", "2 m", "3", "3f", "?", "b?")
+  lead_in = each("", "b", "2", "2 b", "2 m", "3", "3f", "?", "b?", "bt", "bt?")
   columns = each(80, 1)
   scenarios.run(program.main, autostart: false, () => {
     var exhibit = Exhibit.start("--unattended")
@@ -137,6 +137,44 @@ test "no key gets out of an unattended exhibit, wherever the visitor is" with sc
     _ = exhibit.resize(80, 24)
     expect exhibit.press("?") == help
     expect exhibit.process.exit_code() is none and not exhibit.has_given_terminal_back()
+  })
+}
+
+test "unattended, the page of lines stays through the keys that do nothing" with scenarios {
+  scenarios.run(program.main, autostart: false, () => {
+    var exhibit = Exhibit.start("--unattended --village 2")
+    first = exhibit.screen()
+    expect exhibit.press("t") == first
+
+    page = exhibit.press("bbbbbt\x1b[C")
+    expect page.contains("Line 2 of 3 from Astrid to Marco.")
+    expect page.lines()[23].trim() == "←→ other lines  Esc close  ? help"
+    for key in ["q", "n", "\x03", "\x1a", "\x1b[A", "\x1b[B"] { expect exhibit.press(key) == page }
+    expect exhibit.press("?").contains("Press any key") and exhibit.press("\x1b") == page
+    expect exhibit.press("f").contains("[1900]")
+
+    var cards = exhibit.press("b")
+    for _ in 0..36 {
+      if not cards.contains("Tariq, born in 1875") { cards = exhibit.press("\x1b[C") }
+    }
+
+    expect cards.contains("Tariq, born in 1875") and cards.contains("isn't descended from him")
+    expect exhibit.press("t") == cards and not cards.lines()[23].words().has("t")
+    expect exhibit.process.exit_code() is none and not exhibit.has_given_terminal_back()
+  })
+}
+
+test "with no colors, kept, lost and starred sites differ, and the last column shows"
+    with scenarios {
+  scenarios.run(program.main, autostart: false, () => {
+    var exhibit = Exhibit.start("NO_COLOR=1 --village 2")
+    expect exhibit.press("2 bbbbb").lines()[23]
+      == " ←↑↓→ look  b back  f forward  m meeting  t line  Esc pick again  ? help  q quit"
+
+    rows = exhibit.press("t").lines()
+    expect rows.has(" 1875 Levi   100% {"█".repeat(25)} {"█".repeat(20)} █★★{"█".repeat(12)}")
+    marco = rows.first_where(row => row.starts_with(" 2000 Marco    7% ")) else panic("he's there")
+    expect (marco.count("█"), marco.count("★"), marco.count("·")) == (6, 2, 52)
   })
 }
 

@@ -11,8 +11,10 @@ import extra/tui
 const steps = [
   (" ", "1 generation back"),
   ("bbbbbbbbbbb", "12 generations back, 4,096 lines"),
+  ("t", "Line 1 of "),
   ("2 ", "of chromosome"),
   ("bbbbbbbbbbbb", ", 0 still to meet"),
+  ("t", "Line 1 of "),
   ("3", "Whose pieces will last?"),
   ("ffffffffffff", "12 generations on"),
   ("?", "Press any key"),
