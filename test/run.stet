@@ -1,14 +1,14 @@
 // Types into the built program, PROGRAM, on a terminal of its own, and checks what it draws.
 //
-// It walks each story to its end, in the smallest window and in a very large one.
+// It walks each story to its end, in the smallest window and in a very large one. Then it goes
+// through more than 500 lines of descent.
 import exec
 import net
-import settings
 import tasks
 import extra/tui
 
 // What to type, and what the screen then shows, whichever village it is.
-const steps = [
+const steps: List<(Text, Text)> = [
   (" ", "1 generation back"),
   ("bbbbbbbbbbb", "12 generations back, 4,096 lines"),
   ("t", "Line 1 of "),
@@ -28,8 +28,14 @@ fn wait_for(terminal: net.Conn, edit screen: tui.Pane, text: Str) {
   }
 }
 
-fn visit(columns: tui.Dimension, rows: tui.Dimension) {
-  program = settings.program("PROGRAM") else panic("PROGRAM isn't set")
+// In village 1677, the first founder has 576 lines to the descendant with the most of her pieces.
+fn tour_of_lines() -> List<(Text, Text)> {
+  var tour: List<(Text, Text)> = [("3fffffffffffft", "Line 1 of 576 from Bess")]
+  for line in 2..=576 { tour.push(("\x1b[C", "Line {line} of 576 from Bess")) }
+  tour
+}
+
+fn visit(program: exec.Command, columns: tui.Dimension, rows: tui.Dimension, tour: [(Text, Text)]) {
   options = exec.Start {
     input: :terminal,
     output: :terminal,
@@ -42,7 +48,7 @@ fn visit(columns: tui.Dimension, rows: tui.Dimension) {
   terminal = Exec.stream(child, :input) else panic("it has no terminal")
   var screen = tui.Pane.new(columns, rows, 0)
   wait_for(terminal, edit screen, "Pick one")
-  for (keys, expected) in steps {
+  for (keys, expected) in tour {
     terminal.add(keys.bytes)
     wait_for(terminal, edit screen, expected)
   }
@@ -55,6 +61,12 @@ fn visit(columns: tui.Dimension, rows: tui.Dimension) {
 }
 
 fn main() {
-  visit(80, 24)
-  visit(400, 120)
+  program = Env.get("PROGRAM") else panic("PROGRAM isn't set")
+  visit("{program}", 80, 24, steps)
+  visit("{program}", 400, 120, steps)
+
+  // A key takes about 2 ms, so this leaves room for a slow machine.
+  (tour, start) = (tour_of_lines(), Clock.monotonic())
+  visit("{program} --village 1677", 80, 24, tour)
+  if Clock.monotonic() - start > 50ms * tour.size { panic("keys are slow with many lines") }
 }
