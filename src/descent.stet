@@ -13,7 +13,12 @@ pub type Kept = [Side?; site_count]
 // Someone below the ancestor, and the set that they got from the person above them.
 pub data Link { depth: Depth, strand: Strand, kept: Kept }
 
-pub fn Link.sites(self) -> Size { @kept.count(set => set is not none) }
+pub fn Link.sites(self) -> Size {
+  claim result <= site_count
+  claim (result > 0) == any site: Site { @kept[site] is not none }
+
+  @kept.count(set => set is not none)
+}
 
 // The links run from the ancestor's child down to the descendant.
 pub type Line { pub readonly links: List<Link> } where links.size > 0

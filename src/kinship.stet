@@ -49,14 +49,39 @@ pub fn sites_meeting_in(
   depth: Depth,
   seat: Seat,
 ) -> Sites {
-  Sites {
-    sets: arrays.map(Side.all, side => arrays.filled_by(site => Side.all.any(theirs => {
-      (a, b) = (Strand { seat: own, side }, Strand { seat: other, side: theirs })
-      meeting(history, a, b, site) is some(found)
-        and found.depth == depth
-        and found.strand.seat == seat
-    }))),
+  claim every side: Side, site: Site {
+    result.has(side, site) == any theirs: Side {
+      meets_in_person(
+        history,
+        Strand { seat: own, side },
+        Strand { seat: other, side: theirs },
+        site,
+        depth,
+        seat,
+      )
+    }
   }
+
+  Sites {
+    sets: arrays.map(Side.all, side => arrays.filled_by(site => {
+      a = Strand { seat: own, side }
+      meets_there(history, a, Strand { seat: other, side: :mother }, site, depth, seat)
+        or meets_there(history, a, Strand { seat: other, side: :father }, site, depth, seat)
+    })),
+  }
+}
+
+fn meets_there(
+  history: Village,
+  a: Strand,
+  b: Strand,
+  site: Site,
+  depth: Depth,
+  seat: Seat,
+) -> Bool {
+  claim result == meets_in_person(history, a, b, site, depth, seat)
+
+  meeting(history, a, b, site) is some(found) and found.depth == depth and found.strand.seat == seat
 }
 
 // The sites from `start` up to `end`, on one set of the first villager's and one of the second's.
