@@ -198,6 +198,7 @@ fn lines_into(history: Village, pair: Pair, side: Side) -> List<Line> {
   found
 }
 
+// `longer` is `line` with one more child, who keeps what they copied from the end of it.
 spec fn extends(history: Village, longer: Line, line: Line) -> Bool {
   link = longer.end()
   link.depth < village.founding_depth and longer.links == line.links + [link] and every site: Site {
@@ -214,16 +215,6 @@ proof fn stays_true(history: Village, top: Depth, ancestor: Seat, line: Line, lo
   require is_true_line(history, top, ancestor, line), extends(history, longer, line)
   require longer.end().depth + 1 == line.end().depth
   claim is_true_line(history, top, ancestor, longer)
-
-  spec (link, above) = (longer.end(), line.end())
-  prove every site: Site {
-    came_through(history, link, site, line.links)
-      == (history.source(link.depth, link.strand, site) == above.strand
-        and came_through(history, above, site, line.links[..line.links.size - 1]))
-  }
-
-  prove is_true_link(history, top, ancestor, link, line.links)
-  prove every at in 0..=line.links.size { longer.links[..at] == line.links[..at] }
 }
 
 // A child keeps a site only if it's copied from the set that their parent got on this line.

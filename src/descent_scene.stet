@@ -164,17 +164,6 @@ proof fn nothing_arrives(history: Village, pair: Pair, lines: [Line]) {
     true_origin(history, pair.bottom, Strand { seat: pair.descendant, side }, site, pair.top).seat
       != pair.ancestor
   }
-
-  prove every side: Side, site: Site {
-    lines.any(line => line.brings(side, site))
-      == (true_origin(
-        history,
-        pair.bottom,
-        Strand { seat: pair.descendant, side },
-        site,
-        pair.top,
-      ).seat == pair.ancestor)
-  }
 }
 
 // In each story, a relative's card is gray exactly when no line brings anything.
