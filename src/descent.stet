@@ -1,5 +1,4 @@
 // Finds each line of descent between two people, and what came down it.
-import arrays
 import ./genome { Side, Site, site_count }
 import ./kinship { Sites }
 import ./village { Depth, Seat, Strand, Village, true_lines, true_origin }
@@ -169,7 +168,12 @@ fn lines_into(history: Village, pair: Pair, side: Side) -> List<Line> {
   parent = history.parent(depth, strand.seat, side)
   if depth + 1 == pair.top {
     if parent != pair.ancestor { return [] }
-    kept: Kept = arrays.filled_by(site => history.source(depth, strand, site).side)
+    var kept: Kept = [none; site_count]
+    for site in 0..site_count { kept[site] = history.source(depth, strand, site).side }
+    prove every site: Site {
+      kept[site] == true_origin(history, depth, strand, site, pair.top).side
+    }
+
     return [Line { links: [Link { depth, strand, kept }] }]
   }
 
@@ -187,6 +191,11 @@ fn lines_into(history: Village, pair: Pair, side: Side) -> List<Line> {
   prove every site: Site {
     found.count(line => line.brings(side, site))
       == above.count(line => line.brings(history.source(depth, strand, site).side, site))
+  }
+
+  // Nothing arrives in the descendant's other set.
+  prove every other: Side, site: Site {
+    if other != side { found.count(line => line.brings(other, site)) == 0 }
   }
 
   prove every line in above {
@@ -225,9 +234,10 @@ fn Line.extended(self, history: Village, depth: Depth, strand: Strand) -> Line {
   claim result.route() == @route() + [strand]
 
   above = @end()
-  kept: Kept = arrays.filled_by(site => {
-    if history.source(depth, strand, site) == above.strand { above.kept[site] } else { none }
-  })
+  var kept: Kept = [none; site_count]
+  for site in 0..site_count {
+    if history.source(depth, strand, site) == above.strand { kept[site] = above.kept[site] }
+  }
 
   Line { links: @links + [Link { depth, strand, kept }] }
 }

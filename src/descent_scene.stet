@@ -1,5 +1,4 @@
 // The page that shows the lines between two people, one at a time.
-import arrays
 import ./ancestry
 import ./ancestry_scene
 import ./descent { Kept, Line, Link, Pair }
@@ -129,11 +128,14 @@ fn title(history: Village, depth: Depth, seat: Seat, sites: Size) -> Text {
 
 // A star goes only on the set that carried it, which is just one of the ancestor's two.
 fn marks(line: Line, meetings: Sites, kept: Kept) -> [Mark; site_count] {
-  arrays.filled_by(site => {
-    set = kept[site] else return Mark.lost
+  var row = [Mark.lost; site_count]
+  for site in 0..site_count {
+    set = kept[site] else continue
     is_starred = line.has_star(meetings, site) and line.end().kept[site] == set
-    if is_starred { Mark.starred(set) } else { Mark.kept(set) }
-  })
+    row[site] = if is_starred { :starred(set) } else { :kept(set) }
+  }
+
+  row
 }
 
 fn total(lines: [Line]) -> Text {

@@ -1,5 +1,4 @@
 // Finds the stretches that two of today's villagers share, and the ancestors in whom they meet.
-import arrays
 import ./genome { Side, Site, site_count }
 import ./pieces { Piece }
 import ./village { Depth, Seat, Strand, Village, founding_depth, true_origin }
@@ -63,12 +62,39 @@ pub fn sites_meeting_in(
   }
 
   Sites {
-    sets: arrays.map(Side.all, side => arrays.filled_by(site => {
-      a = Strand { seat: own, side }
-      meets_there(history, a, Strand { seat: other, side: :mother }, site, depth, seat)
-        or meets_there(history, a, Strand { seat: other, side: :father }, site, depth, seat)
-    })),
+    sets: [
+      strand_meeting_in(history, Strand { seat: own, side: :mother }, other, depth, seat),
+      strand_meeting_in(history, Strand { seat: own, side: :father }, other, depth, seat),
+    ],
   }
+}
+
+fn strand_meeting_in(
+  history: Village,
+  own: Strand,
+  other: Seat,
+  depth: Depth,
+  seat: Seat,
+) -> [Bool; site_count] {
+  claim every site: Site {
+    result[site]
+      == (meets_in_person(history, own, Strand { seat: other, side: :mother }, site, depth, seat)
+        or meets_in_person(history, own, Strand { seat: other, side: :father }, site, depth, seat))
+  }
+
+  var meets = [false; site_count]
+  for site in 0..site_count {
+    meets[site] = meets_there(
+      history,
+      own,
+      Strand { seat: other, side: :mother },
+      site,
+      depth,
+      seat,
+    ) or meets_there(history, own, Strand { seat: other, side: :father }, site, depth, seat)
+  }
+
+  meets
 }
 
 fn meets_there(
