@@ -530,18 +530,36 @@ test "Elias's 225 lines to Marco are the same from either end" {
   }
 }
 
-test "t works, and is offered, just for a relative after a step" (seed: Int, steps: Depth) {
+fn Visit.expect_t_only_for_family(edit self) {
+  before = @render()
+  works = not @app.is_picking() and @app.scene().cards[@app.cursor].standing is :gray | :colored
+  expect hints_on(before).contains("  t line  ") == works and hints_on(before).ends_with("q quit")
+  expect @press("t").text().contains("Line 1 of ") == works
+  expect (if works { @press("t") } else { @render() }).runs() == before.runs()
+}
+
+test "t works, and is offered, just for a relative after a step" (
+  seed: Int,
+  steps: Depth,
+  looks: Seat,
+) {
   var visit = Visit.new(seed)
   _ = visit.press(each("1", "2", "2 ", "3"))
-  step = if visit.app.story is :legacy { "f" } else { "b" }
-  _ = visit.press(step.repeat(steps))
+  for _ in 0..steps {
+    if visit.app.story is :legacy { visit.app.step_forward() } else { visit.app.step_back() }
+  }
+
+  for _ in 0..looks { visit.app.move_cursor(:right) }
+  _ = visit.press(right)
+  visit.expect_t_only_for_family()
+}
+
+test "t tells family from outsiders across a whole generation" {
+  var visit = Visit.new(2)
+  _ = visit.press(each("bbbbb", "2 bbbbb", "3" + down + "fffff"))
   for _ in 0..36 {
-    before = visit.press(right)
-    works = not visit.app.is_picking()
-      and visit.app.scene().cards[visit.app.cursor].standing is :gray | :colored
-    expect hints_on(before).contains("  t line  ") == works and hints_on(before).ends_with("q quit")
-    expect visit.press("t").text().contains("Line 1 of ") == works
-    expect (if works { visit.press("t") } else { visit.render() }).runs() == before.runs()
+    _ = visit.press(right)
+    visit.expect_t_only_for_family()
   }
 }
 
@@ -627,25 +645,39 @@ test "a line with stars comes before one that brought more" {
   expect not second.text().contains("★")
 }
 
+// The two villagers are those in seats 0 and 6.
+fn Visit.expect_villagers_in_turn(edit self) {
+  history = @app.history.value
+  names = [0, 6]
+    .filter(seat => model.tree_row(history, 0, seat, @app.depth).has(@app.cursor))
+    .map(seat => history.people[0][seat].name)
+  if names.is_empty() { return }
+
+  first = @press("t")
+  expect first.text().contains(" to {names[0]}.")
+  expect hints_on(first).contains("↑↓") == (names.size == 2)
+  expect @press(down).text().contains(" to {names[names.size - 1]}.")
+  expect @press(up).runs() == first.runs()
+  _ = @press("t")
+}
+
 test "the page starts with the first villager who descends, and switches only if both do" (
   seed: Int,
   steps: Depth,
+  looks: Seat,
 ) {
   var visit = Visit.new(seed)
-  _ = visit.press("2 b" + "b".repeat(steps))
-  (history, depth) = (visit.app.history.value, visit.app.depth)
+  _ = visit.press("2 ")
+  for _ in 0..=steps { visit.app.step_back() }
+  for _ in 0..looks { visit.app.move_cursor(:right) }
+  visit.expect_villagers_in_turn()
+}
+
+test "that holds for the ancestors of the first, of the second and of both" {
+  var visit = Visit.new(2)
+  _ = visit.press("2 " + "b".repeat(each(1, 3, 5)))
   for _ in 0..36 {
     _ = visit.press(right)
-    names = [0, 6]
-      .filter(seat => model.tree_row(history, 0, seat, depth).has(visit.app.cursor))
-      .map(seat => history.people[0][seat].name)
-    if names.is_empty() { continue }
-
-    first = visit.press("t")
-    expect first.text().contains(" to {names[0]}.")
-    expect hints_on(first).contains("↑↓") == (names.size == 2)
-    expect visit.press(down).text().contains(" to {names[names.size - 1]}.")
-    expect visit.press(up).runs() == first.runs()
-    _ = visit.press("t")
+    visit.expect_villagers_in_turn()
   }
 }
