@@ -73,6 +73,9 @@ pub fn App.move_to_village(edit self, seed: Int) {
   @pick_again()
 }
 
+// Forgets all that the visitor did, and keeps only the village.
+pub fn App.clear(edit self) { self = App { seed: @seed, history: @history } }
+
 pub fn App.pick_again(edit self) {
   @companion = none
   @go_to(@story.first_depth)

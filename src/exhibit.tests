@@ -118,9 +118,9 @@ test "an unattended exhibit runs on from the help and from a small window" with 
   })
 }
 
-// q, n, Ctrl-C and Ctrl-Z, as plain bytes and in the two newer protocols, and then Ctrl-D and
-// Ctrl-\.
-const attempts = "qQnN\x03\x1a\x1b[113;2u\x1b[99;5u\x1b[122;5u\x1b[27;5;99~\x04\x1c"
+// q, n, Ctrl-C and Ctrl-Z, as plain bytes and in the two newer protocols, and then Ctrl-D, Ctrl-\
+// and r.
+const attempts = "qQnN\x03\x1a\x1b[113;2u\x1b[99;5u\x1b[122;5u\x1b[27;5;99~\x04\x1crR"
 
 test "no key gets out of an unattended exhibit, wherever the visitor is" with scenarios {
   // The attempts follow at once, so they come in the middle of any step.
@@ -205,5 +205,50 @@ test "after a typed paste marker, keys work again once the end marker is typed" 
 
     for key in "\x1b[201~".chars { _ = exhibit.press("{key}") }
     expect exhibit.press("1b").contains("1 generation back, Marco has 2 ancestors.")
+  })
+}
+
+// Reads the number in the help, and closes that again.
+fn Exhibit.village(edit self) -> Int {
+  (_, some(rest)) = @press("?").cut_text(" is village ") else panic("the help names the village")
+  _ = @press("?")
+  rest.cut('.').0.to_int() else panic("it has a number")
+}
+
+test "r goes back to the village that --village names, even after n" with scenarios {
+  scenarios.run(program.main, autostart: false, () => {
+    var exhibit = Exhibit.start("--village 2")
+    opening = exhibit.screen()
+    expect exhibit.press("nb").contains("1 generation back")
+    expect exhibit.press("r") == opening
+    expect exhibit.press("?").contains("Ashmere is village 2.")
+  })
+}
+
+test "with no options, r opens a village at random" with scenarios {
+  scenarios.run(program.main, autostart: false, () => {
+    var exhibit = Exhibit.start(""), numbers = Set<Int>()
+    for _ in 0..10 {
+      shown = exhibit.press("r")
+      number = exhibit.village()
+      var named = Exhibit.start("--village {number}")
+      expect shown == named.screen()
+      _ = named.press("q")
+      numbers.add(number)
+    }
+
+    expect numbers.size > 1
+  })
+}
+
+test "unattended, r starts afresh in the same village, and q still does nothing" with scenarios {
+  option = each("--village 2", "")
+  scenarios.run(program.main, autostart: false, () => {
+    var exhibit = Exhibit.start("{option} --unattended")
+    (opening, number) = (exhibit.screen(), exhibit.village())
+    expect option == "" or opening.contains("Marco, born in 2000")
+    expect exhibit.press("\x1b[Cbbbt").contains("Line 1 of ")
+    expect exhibit.press("r") == opening and exhibit.village() == number
+    expect exhibit.press("q") == opening and exhibit.process.exit_code() is none
   })
 }

@@ -43,8 +43,13 @@ fn run_on_screen(edit app: App, setup: Setup) -> ui.Ending {
 
 pub fn main() -> u8 {
   options = cli.read<Options>("ancestors") catch e { return cli.report(e) }
-  var app = App.new(options.village else view.random_seed())
-  setup = Setup { terminal: terminal.palette(:output), is_unattended: options.unattended }
+  setup = Setup {
+    terminal: terminal.palette(:output),
+    is_unattended: options.unattended,
+    village: options.village,
+  }
+
+  var app = view.launch(setup)
   ending = run_on_screen(edit app, setup) catch e {
     return io.report(1, "ancestors: can't use the terminal: {e}")
   }

@@ -12,10 +12,13 @@ import ./layout { Layout, min_columns, min_rows }
 import ./palette
 
 // What stays the same for as long as the exhibit runs.
-pub data Setup { terminal: ColorSupport, is_unattended: Bool }
+pub data Setup { terminal: ColorSupport, is_unattended: Bool, village: Int? }
 
 // A number that's short enough to note down, for coming back to a village.
-pub fn random_seed() -> Int { 1 + Random.below(9999) }
+fn random_seed() -> Int { 1 + Random.below(9999) }
+
+// The exhibit as it opens, in the village that was asked for or else in one at random.
+pub fn launch(setup: Setup) -> App { App.new(setup.village else random_seed()) }
 
 // This runs again after every key or timer, so it changes the state only inside a handler.
 pub fn show(edit app: App, setup: Setup) {
@@ -45,6 +48,7 @@ fn handle_keys(edit app: App, setup: Setup) {
   if ui.is_pressed(:char('3')) { app.begin(:legacy) }
   if ui.is_pressed(:tab) { app.begin(Story.all[(Int(app.story) + 1) % Story.all.size]) }
   if not setup.is_unattended and is_typed('n') { app.move_to_village(random_seed()) }
+  if is_typed('r') { start_afresh(edit app, setup) }
   if ui.is_pressed(:char('?')) or is_typed('h') { app.shows_help = true }
 }
 
@@ -62,6 +66,11 @@ fn handle_line_keys(edit app: App) {
   if ui.is_pressed(:right) { app.turn_lines(1) }
   if ui.is_pressed(:up) or ui.is_pressed(:down) { app.switch_villager() }
   if ui.is_pressed(:escape) or is_typed('t') { app.close_lines() }
+}
+
+// No key may replace an unattended exhibit's village, even if that was chosen at random.
+fn start_afresh(edit app: App, setup: Setup) {
+  if setup.is_unattended { app.clear() } else { app = launch(setup) }
 }
 
 // Only q, Ctrl-C and Ctrl-Z keep their meaning, if they have one.

@@ -17,11 +17,8 @@ const left = "\x1b[D"
 type Visit { app: App, setup: Setup, session: ui.Session }
 
 fn Visit.new(seed: Int = 1, size: (Int, Int) = (80, 24), is_unattended: Bool = false) -> Visit {
-  Visit {
-    app: App.new(seed),
-    setup: Setup { terminal: :true_color, is_unattended },
-    session: ui.Session.new(size),
-  }
+  setup = Setup { terminal: :true_color, is_unattended, village: seed }
+  Visit { app: launch(setup), setup, session: ui.Session.new(size) }
 }
 
 fn Visit.render(edit self) -> Frame {
@@ -260,7 +257,7 @@ test "the hints, the help and a small window offer q and n only if they work" {
   }
 }
 
-type KeyIndex = Int where 0 <= it < 18
+type KeyIndex = Int where 0 <= it < 19
 
 // One of `action_keys`, or a change of the window's size, or a pause of some frames.
 type Action = key(KeyIndex) | resize(u8, u8) | pause(u8)
@@ -280,22 +277,27 @@ const action_keys = [
   "n",
   "?",
   "t",
+  "r",
   up,
   down,
   right,
   left,
 ]
 
+fn Visit.act(edit self, action: Action) -> Frame {
+  match action {
+    :key(index) => @session.send_keys(action_keys[index], uses_alt: false)
+    :resize(columns, rows) => @session.resize((Int(columns), Int(rows)))
+    :pause(frames) => @session.advance(flight.frame_time * Int(frames))
+  }
+
+  @render()
+}
+
 test "no keys or window sizes break the exhibit" (seed: Int, actions: List<Action>) {
   var visit = Visit.new(seed)
   for action in actions {
-    match action {
-      :key(index) => visit.session.send_keys(action_keys[index], uses_alt: false)
-      :resize(columns, rows) => visit.session.resize((Int(columns), Int(rows)))
-      :pause(frames) => visit.session.advance(flight.frame_time * Int(frames))
-    }
-
-    _ = visit.render()
+    _ = visit.act(action)
     expect not visit.session.has_quit()
   }
 }
@@ -679,5 +681,87 @@ test "that holds for the ancestors of the first, of the second and of both" {
   for _ in 0..36 {
     _ = visit.press(right)
     visit.expect_villagers_in_turn()
+  }
+}
+
+fn opening_screen(seed: Int) -> Frame {
+  var visit = Visit.new(seed)
+  visit.render()
+}
+
+test "r forgets the last pick, which 1 remembers" {
+  var visit = Visit.new(2)
+  frame = visit.press("2 bbbbbr")
+  expect frame.runs() == opening_screen(2).runs()
+  expect frame.text().contains("These 36 people live in Ashmere today.")
+  expect frame.text().contains("Marco, born in 2000, is the son of Mina and Tariq.")
+  expect has_line(
+    visit.press("bbbbb"),
+    "Astrid, born in 1875, is Marco's 3rd great-grandmother along 3 lines.",
+  )
+  expect visit.press("2 bbbbb1bbbbb").text().contains("is Maud's 3rd great-grandmother")
+}
+
+test "r works on the page of lines, and while pieces are flying" {
+  var visit = Visit.new(2)
+  expect visit.press("3" + down + "ffffft").text().contains(" from Anouk to ")
+  expect visit.press("R").runs() == opening_screen(2).runs()
+  expect ui.highlighted_text(visit.press("3")).contains("Bruno")
+
+  visit.session.send_keys("f")
+  _ = visit.render()
+  _ = visit.next_frame()
+  expect visit.app.flight is not none
+  visit.session.send_keys("r")
+  expect visit.render().runs() == opening_screen(2).runs()
+  expect visit.session.next_timeout() is none
+  expect visit.next_frame().runs() == opening_screen(2).runs()
+}
+
+test "on the help page, r only closes the help" {
+  var visit = Visit.new(2)
+  before = visit.press("bb")
+  expect before.text().contains("[1950]") and visit.press("?").text().contains("Press any key")
+  key = each("r", "R")
+  expect visit.press(key).runs() == before.runs()
+  expect visit.press(key).runs() == opening_screen(2).runs()
+}
+
+test "a step right after r doesn't keep the beat of the step before" {
+  var used = Visit.new(2), fresh = Visit.new(2)
+  used.session.send_keys("b")
+  _ = used.render()
+  used.session.advance(flight.frame_time / 2)
+  _ = used.render()
+  used.session.send_keys("rb")
+  fresh.session.send_keys("b")
+  for _ in 0..50 {
+    expect used.render().runs() == fresh.render().runs()
+    used.session.advance(flight.frame_time / 2)
+    fresh.session.advance(flight.frame_time / 2)
+  }
+}
+
+type Actions = List<Action> where it.size <= 10
+
+test "after r, the same keys give the same screens as in a new exhibit" (
+  seed: Int,
+  is_unattended: Bool,
+  earlier: Actions,
+  later: Actions,
+) {
+  var used = Visit.new(seed, is_unattended: is_unattended)
+  _ = used.press(each(right, "2 mt", "3" + down + "ff"))
+  for action in earlier { _ = used.act(action) }
+  used.session.send_keys(if used.app.shows_help { "rr" } else { "r" })
+  _ = used.render()
+  used.session.resize((80, 24))
+
+  var fresh = Visit.new(seed, is_unattended: is_unattended)
+  expect used.render().runs() == fresh.render().runs()
+  for action in later {
+    // Each would draw a village of its own.
+    if action is :key(index) and action_keys[index] == "n" and not is_unattended { continue }
+    expect used.act(action).runs() == fresh.act(action).runs()
   }
 }
