@@ -92,7 +92,7 @@ test "an unattended exhibit ignores q, n, Ctrl-C and Ctrl-Z, and ends at SIGTERM
     for key in ["q", "Q", "n", "N", "\x03", "\x1a"] { expect exhibit.press(key) == before }
 
     hints = exhibit.press("\x1b").lines()[23].trim()
-    expect hints == "←↑↓→ choose  Space step back  ? help"
+    expect hints == "←↑↓→ choose  Space step back  r restart  ? help"
     expect exhibit.process.exit_code() is none and not exhibit.has_given_terminal_back()
 
     exhibit.process.signal(:term)
@@ -148,7 +148,7 @@ test "unattended, the page of lines stays through the keys that do nothing" with
 
     page = exhibit.press("bbbbbt\x1b[C")
     expect page.contains("Line 2 of 3 from Astrid to Marco.")
-    expect page.lines()[23].trim() == "←→ other lines  Esc close  ? help"
+    expect page.lines()[23].trim() == "←→ other lines  Esc close  r restart  ? help"
     for key in ["q", "n", "\x03", "\x1a", "\x1b[A", "\x1b[B"] { expect exhibit.press(key) == page }
     expect exhibit.press("?").contains("Press any key") and exhibit.press("\x1b") == page
     expect exhibit.press("f").contains("[1900]")

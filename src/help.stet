@@ -24,6 +24,7 @@ const keys = [
   ("m", "with two villagers, jump to the next meeting"),
   ("t", "after a step, trace a relative's lines and see where they lost pieces"),
   ("Esc", "pick again"),
+  ("r", "restart: clear everything for the next visitor"),
 ]
 
 // An unattended exhibit ignores these.
@@ -44,5 +45,8 @@ pub fn draw(edit frame: Frame, layout: Layout, village_name: Str, seed: Int, is_
   }
 
   footer = "{village_name} is village {seed}. Press any key to go back."
-  frame.put(layout.left, row + 2, footer, palette.muted)
+
+  // In the shortest window, the full list of keys leaves no row to spare above this.
+  gap = if row + 2 < frame.rows { 1 } else { 0 }
+  frame.put(layout.left, row + 1 + gap, footer, palette.muted)
 }

@@ -115,7 +115,7 @@ fn draw_screen(edit frame: Frame, app: App, setup: Setup) {
     draw.scene(edit frame, layout, app.scene(), app.cursor, app.flight, setup.terminal)
   }
 
-  draw_keys(edit frame, layout, keys(app, setup))
+  draw_keys(edit frame, layout, keys(app, setup, frame.columns - layout.left))
 }
 
 fn draw_stories(edit frame: Frame, layout: Layout, current: Story) {
@@ -132,17 +132,25 @@ fn draw_stories(edit frame: Frame, layout: Layout, current: Story) {
   }
 }
 
-// The keys that are most useful now.
-fn keys(app: App, setup: Setup) -> List<(Str, Str)> {
+// The keys that are most useful now. They include r only if all of them then fit in `room` columns.
+fn keys(app: App, setup: Setup, room: Int) -> List<(Str, Str)> {
   var hints = if app.descent is some(descent) {
     line_keys(app, descent)
   } else {
     card_keys(app, setup)
   }
 
+  restart_at = hints.size
+  hints.push(("r", "restart"))
   hints.push(("?", "help"))
   if not setup.is_unattended { hints.push(("q", "quit")) }
+  if width(hints) > room { _ = hints.remove(restart_at) }
   hints
+}
+
+// The columns that `draw_keys` takes for these.
+fn width(hints: [(Str, Str)]) -> Int {
+  hints.map(((key, action)) => "{key} {action}").join("  ").char_count()
 }
 
 fn line_keys(app: App, descent: Descent) -> List<(Str, Str)> {

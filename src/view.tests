@@ -515,7 +515,7 @@ test "Elias's 225 lines to Marco are the same from either end" {
   expect shares_on(first)
     == "Elias 100%, Levi 50%, Isla 30%, Sami 29%, Ian 24%, Asher 21%, Said 17%, Astrid 9%, Karim 9%, Petra 8%, Basil 8%, Mina 8%, Marco 8%"
   expect has_line(first, "8% of Marco's chromosomes came down this line.")
-  expect hints_on(first) == "←→ other lines  Esc close  ? help  q quit"
+  expect hints_on(first) == "←→ other lines  Esc close  r restart  ? help  q quit"
 
   last = back.press(left)
   expect has_line(last, "Line 225 of 225 from Elias to Marco.")
@@ -616,7 +616,8 @@ test "Down goes from Levi's lines to Marco to those to Maud, and both have the s
   marco = visit.press("2 bbbbbt")
   expect has_line(marco, "Line 1 of 2 from Levi to Marco.")
   expect shares_on(marco) == "Levi 100%, Vik 50%, Aziz 31%, Ivy 21%, Mina 13%, Marco 7%"
-  expect hints_on(marco) == "←→ other lines  ↑↓ other villager  Esc close  ? help  q quit"
+  expect hints_on(marco)
+    == "←→ other lines  ↑↓ other villager  Esc close  r restart  ? help  q quit"
   expect not visit.press(right).text().contains("★")
 
   switch = each(up, down)
@@ -763,5 +764,43 @@ test "after r, the same keys give the same screens as in a new exhibit" (
     // Each would draw a village of its own.
     if action is :key(index) and action_keys[index] == "n" and not is_unattended { continue }
     expect used.act(action).runs() == fresh.act(action).runs()
+  }
+}
+
+test "the help lists r after all that it explained before, in a window of any height" {
+  is_unattended = each(false, true)
+  var visit = Visit.new(2, (80, each(24..=44)), is_unattended)
+  lines = visit.press("bb?").text().lines().map(line => line.trim()).filter(line => line != "")
+  expect lines[1].starts_with("Everyone has two sets") and lines[9].ends_with("further back.")
+  expect lines[10..lines.size - 1].map(line => line.cut(' ').0).join(" ")
+    == "←↑↓→ Space 1 m t Esc r" + if is_unattended { "" } else { " n q" }
+  expect lines[16] == "r      restart: clear everything for the next visitor"
+  expect lines[lines.size - 1] == "Ashmere is village 2. Press any key to go back."
+}
+
+test "the hints offer r where there's room, and it works where there isn't" {
+  var visit = Visit.new(2)
+  expect hints_on(visit.render())
+    == "←↑↓→ choose  Space step back  n new village  r restart  ? help  q quit"
+  expect hints_on(visit.press("bbbbb"))
+    == "←↑↓→ look  b back  f forward  t line  Esc pick again  r restart  ? help  q quit"
+  expect hints_on(visit.press("r2 bbbbb"))
+    == "←↑↓→ look  b back  f forward  m meeting  t line  Esc pick again  ? help  q quit"
+  expect visit.press("r").runs() == opening_screen(2).runs()
+
+  visit.session.resize((100, 24))
+  expect hints_on(visit.press("2 bbbbb"))
+    == "←↑↓→ look  b back  f forward  m meeting  t line  Esc pick again  r restart  ? help  q quit"
+}
+
+test "at any width, the hints are whole, and lack r only if it wouldn't fit" {
+  var visit = Visit.new(2, (200, 24), is_unattended: each(false, true))
+  keys = each("", "b", "b" + down, "bt", "2", "2 ", "2 b", "2 b" + up, "2 bbbbbt", "3", "3f")
+  whole = hints_on(visit.press(keys))
+  expect whole.contains("  r restart  ? help")
+  for columns in 80..=100 {
+    visit.session.resize((columns, 24))
+    fits = 1 + whole.char_count() <= columns
+    expect hints_on(visit.render()) == if fits { whole } else { whole.replace("r restart  ", "") }
   }
 }
