@@ -43,8 +43,10 @@ fn expect_drawn(window: Window, history: Village, pair: Pair, other: Int?, turns
   seen = Screen.of(frame)
   expect seen.line(seen.find_line(page.summary[0]) + 1) == page.summary[1]
   first = seen.find_line(caption) + 1
-  for at, row in page.rows { expect_row(seen, first + at, row) }
-  expect first + page.rows.size <= seen.find_line(page.outcome) < seen.layout.keys_row
+  for at, row in page.rows[..2] { expect_row(seen, first + at, row) }
+  expect seen.line(first + 2) == ""
+  for at, row in page.rows[2..] { expect_row(seen, first + 3 + at, row) }
+  expect first + page.rows.size < seen.find_line(page.outcome) < seen.layout.keys_row
 }
 
 test "every site of every row is drawn, between the sentences" (

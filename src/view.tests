@@ -532,6 +532,17 @@ test "Elias's 225 lines to Marco are the same from either end" {
   }
 }
 
+test "a blank row follows Elias's two sets, and the longest line still fits" {
+  var visit = Visit.new(2)
+  seen = Screen.of(visit.press("b".repeat(12) + "t"))
+  top = seen.find_line("1700 Elias")
+  expect seen.line(top + 1).starts_with("█") and seen.line(top + 2) == ""
+  expect seen.find_line("1725 Levi") == top + 3 and seen.find_line("2000 Marco") == top + 14
+  expect seen.line(top + 15) == ""
+  expect seen.line(top + 16) == "8% of Marco's chromosomes came down this line."
+  expect seen.line(23) == "←→ other lines  Esc close  r restart  ? help  q quit"
+}
+
 fn Visit.expect_t_only_for_family(edit self) {
   before = @render()
   works = not @app.is_picking() and @app.scene().cards[@app.cursor].standing is :gray | :colored
@@ -604,7 +615,8 @@ test "the help explains t, and all of it fits the smallest window" {
 fn stars_on(frame: Frame) -> List<List<Int>> {
   seen = Screen.of(frame)
   top = seen.find_line(people_on(frame)[0][..5])
-  seen.rows[top..top + people_on(frame).size + 1].map(row => {
+  rows = seen.rows[top..top + 2] + seen.rows[top + 3..top + people_on(frame).size + 2]
+  rows.map(row => {
     List
       .filled_by(60, site => Int(site))
       .filter(site => row[seen.layout.line_columns(site).0].glyph == '★')
