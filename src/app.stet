@@ -45,6 +45,8 @@ pub type App {
 }
   // Nobody is compared with themselves.
   claim @companion != @picked
+  // The village is the one that its number gives.
+  claim identical(@history.value, invent.village(@seed))
 
 pub fn App.new(seed: Int) -> App { App { seed, history: Frozen.of(invent.village(seed)) } }
 

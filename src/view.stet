@@ -70,6 +70,11 @@ fn handle_line_keys(edit app: App) {
 
 // No key may replace an unattended exhibit's village, even if that was chosen at random.
 fn start_afresh(edit app: App, setup: Setup) {
+  // Nothing is left of the last visit, and the village is the one that was asked for.
+  claim if App.new(app.seed) returns fresh { identical(app, fresh) }
+  claim if not setup.is_unattended and setup.village is some(seed) { app.seed == seed }
+  claim if setup.is_unattended { app.seed == old app.seed }
+
   if setup.is_unattended { app.clear() } else { app = launch(setup) }
 }
 
