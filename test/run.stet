@@ -1,7 +1,7 @@
 // Types into the built program, PROGRAM, on a terminal of its own, and checks what it draws.
 //
 // It walks each story to its end, in the smallest window and in a very large one. Then it goes
-// through more than 500 lines of descent.
+// through more than 500 lines of descent, and starts afresh.
 import exec
 import net
 import tasks
@@ -17,6 +17,7 @@ const steps: List<(Text, Text)> = [
   ("t", "Line 1 of "),
   ("3", "Whose pieces will last?"),
   ("ffffffffffff", "12 generations on"),
+  ("r", "Pick one"),
   ("?", "Press any key"),
 ]
 
@@ -32,6 +33,7 @@ fn wait_for(terminal: net.Conn, edit screen: tui.Pane, text: Str) {
 fn tour_of_lines() -> List<(Text, Text)> {
   var tour: List<(Text, Text)> = [("3fffffffffffft", "Line 1 of 576 from Bess")]
   for line in 2..=576 { tour.push(("\x1b[C", "Line {line} of 576 from Bess")) }
+  tour.push(("r", "Pick one"))
   tour
 }
 
