@@ -79,6 +79,15 @@ test "with no colors, a card shows both sets where both have a piece" with scena
   })
 }
 
+test "with no colors, a piece that its name fills still has a dot" with scenarios {
+  scenarios.run(program.main, autostart: false, () => {
+    var exhibit = Exhibit.start("NO_COLOR=1 --village 3")
+    shown = exhibit.press("bbbb\x1b[C\x1b[C")
+    expect shown.contains("•Yusuf") and shown.count("•") == 1
+    expect exhibit.press("\x1b[C").contains("▏Yusuf")
+  })
+}
+
 // The program leaves the alternate screen when it ends, and when it's suspended.
 fn Exhibit.has_given_terminal_back(self) -> Bool {
   @process.terminal_output().contains("\x1b[?1049l")

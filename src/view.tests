@@ -226,6 +226,36 @@ test "with two villagers, only pointing at a star dots anything, as the help say
   }
 }
 
+test "a piece that its name fills has a dot in place of its crack" {
+  var visit = Visit.new(3)
+  frame = visit.press("bbbb" + right + right)
+  seen = Screen.of(frame)
+  expect frame.text().contains("5% of ") and frame.text().contains("Yusuf, born in 1900")
+  expect seen.line(seen.find_line("from father")).contains("•Yusuf")
+  expect frame.text().count("•") == 1
+  expect visit.press(right).text().contains("▏Yusuf")
+
+  visit.session.resize((100, 24))
+  expect visit.press(left).text().contains("▏Yusuf••")
+}
+
+test "each of Tariq's three pieces has a dot, whatever its width" {
+  var visit = Visit.new(2)
+  seen = Screen.of(visit.press("b" + down + down + right.repeat(4)))
+  expect seen.line(seen.find_line("from father")).ends_with("  •Tariq▏Tariq•▏•")
+  expect not seen.line(seen.find_line("from mother")).contains("•")
+}
+
+test "the stretch that meets in Leo has a dot on both villagers' strips, and Rita's don't" {
+  var visit = Visit.new(2)
+  frame = visit.press("2 bbbbbb")
+  seen = Screen.of(frame)
+  expect is_at_star(frame, "Leo", 1850) and frame.text().count("•") == 2
+  expect seen.line(seen.find_line("Marco") + 1).contains("•Leo")
+  expect seen.line(seen.find_line("Maud")).contains("•Leo")
+  expect frame.text().contains("▏Rita")
+}
+
 test "q quits from the help" {
   var visit = Visit.new()
   _ = visit.press("?q")
