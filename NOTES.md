@@ -18,6 +18,7 @@
 12. Each site that the descendant inherited from the ancestor arrives by exactly one line, and no other site arrives. So a relative is gray exactly when no line brings anything.
 13. A site that's lost on a line never returns further down it.
 14. After r, nothing that the last visitor did shows or matters. The same keys give the same screens as in an exhibit that was just started in that village.
+15. When I point at someone after a step, each of their pieces in the strips shows a dot, and no other piece does. With two villagers, those are the stretches that meet in them. That holds at any window size, with colors or without.
 
 ## Other rules
 - Today's villagers can be picked for a walk back, and the founders for a walk forward. Nobody else can.

@@ -35,6 +35,9 @@ fn band_text(band: Band, width: Int) -> Text {
   require width >= 1
   claim result.char_count() == width
 
+  // Whatever its label and its width, a selected piece has a dot.
+  claim if band.ink is not none and band.is_selected { utf8_chars(result).has(Int('•')) }
+
   if band.ink is none { return "·".repeat(width) }
 
   fill = if band.is_selected { "•" } else { " " }

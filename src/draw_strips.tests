@@ -1,8 +1,10 @@
+import colors { ColorSupport }
 import ./app { Story }
 import ./genome { Side }
 import ./invent
 import ./model
 import ./screen { Sample, Screen, Window }
+import ./village { Seat }
 
 fn text(label: Str, is_selected: Bool, width: Int) -> Text {
   band_text(Band { start: 0, end: 1, ink: :rainbow(:mother), label, is_selected }, width)
@@ -19,6 +21,11 @@ expect text("1925 Ada", false, 8) == "▏1925   "
 expect text("1925 Ada", false, 5) == "▏1925"
 expect text("1925 Ada", false, 4) == "▏   "
 expect band_text(Band { start: 0, end: 1, ink: none }, 3) == "···"
+
+// What's written on a band, in the row of its strip.
+fn Screen.written_on(self, row: Int, band: Band) -> Text {
+  @text(row, @layout.strip_columns(band.start).0, @layout.strip_columns(band.end - 1).1)
+}
 
 fn expect_strips(seen: Screen, shown: Scene) {
   layout = seen.layout
@@ -66,6 +73,37 @@ test "a strip is three unbroken chromosomes, with a crack for each piece" (
   }
 }
 
+// Most people have no piece, so this finds someone who has, if anyone does.
+fn someone_with_dots(sample: Sample, story: Story) -> Seat {
+  cards = sample.scene(story).cards
+  List.filled_by(36, step => Seat((sample.cursor + step) % 36)).first_where(seat => {
+    if story is :relatives { cards[seat].is_starred } else { cards[seat].standing is :colored }
+  }) else sample.cursor
+}
+
+// The tests of each story's scene say which bands should be selected.
+test "whoever is pointed at, each of their pieces shows a dot, and nothing else does" (
+  sample: Sample,
+  window: Window,
+  terminal: ColorSupport,
+) {
+  story = each(Story.all)
+  cursor = each(sample.cursor, someone_with_dots(sample, story))
+  shown = Sample { ..sample, cursor }.scene(story)
+  seen = window.show(shown, cursor, terminal: terminal)
+  var dots = 0
+  for line, strip in shown.strips {
+    row = seen.find_line(shown.caption) + 1 + line
+    for band in strip.bands {
+      written = seen.written_on(row, band)
+      expect written.contains("•") == band.is_selected
+      dots += written.count("•")
+    }
+  }
+
+  expect seen.rows.sum(row => row.count(cell => cell.glyph == '•')) == dots
+}
+
 // Names recur, so a visitor takes one to mean the card on show, unless a year is written with it.
 test "a name on a strip leads to someone who really carried that piece" (
   sample: Sample,
@@ -78,9 +116,7 @@ test "a name on a strip leads to someone who really carried that piece" (
     (villager, side) = ((sample.picked + line / 2) % 36, Side.all[line % 2])
     row = seen.find_line(shown.caption) + 1 + line
     for band in strip.bands {
-      from = seen.layout.strip_columns(band.start).0
-      to = seen.layout.strip_columns(band.end - 1).1
-      written = seen.text(row, from, to).replace("▏", "").replace("•", "")
+      written = seen.written_on(row, band).replace("▏", "").replace("•", "")
       name = written.words().first_where(word => word.to_int() is none) else continue
       year = written.words().filter_map(word => word.to_int()).first()
       depth = year.map(born => (2000 - born) / 25) else sample.depth
