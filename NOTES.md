@@ -32,6 +32,7 @@
 - People outside the family are dim names with no card. Only family can be gray, and they turn gray once a step's pieces have landed.
 - With two villagers, an ancestor is gray only if neither has a piece of theirs. A villager can't be compared with themselves.
 - A shared stretch with room for a label shows the birth year of the ancestor where it will meet. In that ancestor's generation it shows their name. Further back it shows both, or just the year if it's narrow, so a name alone always means a card on show.
+- A dotted piece that's one column wide, or that its label fills, has its dot in place of its crack. The label stays, as in `•Yusuf`.
 - While some bands are dotted, the others fade, except for two villagers' bright and dull ones.
 - A site can be shared with both of the other villager's sets. Its strip then shows one meeting: the one in the person at the cursor, or else the more recent. The count includes both, and m visits both.
 - m goes to the next star after the cursor in reading order, then further back, and then around again.

@@ -30,7 +30,8 @@ fn draw_band(edit frame: Frame, layout: Layout, row: Int, band: Band, is_faded: 
   }
 }
 
-// A band begins with a crack, has its label if that fits, and is dotted if it's selected.
+// A band begins with a crack, has its label if that fits, and is dotted if it's selected. Where
+// there's no room for a dot, one takes the place of the crack.
 fn band_text(band: Band, width: Int) -> Text {
   require width >= 1
   claim result.char_count() == width
@@ -40,11 +41,10 @@ fn band_text(band: Band, width: Int) -> Text {
 
   if band.ink is none { return "·".repeat(width) }
 
-  fill = if band.is_selected { "•" } else { " " }
-  if width == 1 and band.is_selected { return fill }
-
   label = shorten(band.label, width - 1)
-  "▏{label}{fill.repeat(width - 1 - label.char_count())}"
+  spare = width - 1 - label.char_count()
+  if not band.is_selected { return "▏{label}{" ".repeat(spare)}" }
+  if spare == 0 { "•{label}" } else { "▏{label}{"•".repeat(spare)}" }
 }
 
 // Returns all of a label, or else its first word, or else nothing.

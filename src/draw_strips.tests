@@ -12,7 +12,9 @@ fn text(label: Str, is_selected: Bool, width: Int) -> Text {
 
 expect text("Ada", false, 6) == "▏Ada  "
 expect text("Ada", true, 6) == "▏Ada••"
-expect text("Ada", true, 4) == "▏Ada"
+expect text("Ada", true, 5) == "▏Ada•"
+expect text("Ada", true, 4) == "•Ada"
+expect text("Ada", false, 4) == "▏Ada"
 expect text("Ada", true, 3) == "▏••"
 expect text("Ada", true, 1) == "•"
 expect text("Ada", false, 1) == "▏"
@@ -61,15 +63,18 @@ test "a strip is three unbroken chromosomes, with a crack for each piece" (
   shown = sample.scene(:ancestors)
   seen = window.show(shown, sample.cursor)
   for strip in shown.strips {
-    row = seen.rows[seen.find_line(strip.title)]
+    line = seen.find_line(strip.title)
+    row = seen.rows[line]
     chromosomes = row.split_where(cell => not cell.style.reverse).filter(cells => cells.size > 0)
     expect chromosomes.size == 3 and chromosomes.sum(cells => cells.size) >= 60
     expect chromosomes[0].size > chromosomes[1].size > chromosomes[2].size
 
-    // A selected piece that's one column wide has a dot in place of its crack.
-    cracks = row.count(cell => cell.glyph == '▏')
-    dotted = strip.bands.count(band => band.is_selected and band.end - band.start == 1)
-    expect strip.bands.size - dotted <= cracks <= strip.bands.size
+    // A selected piece with no room for a dot after its crack has one in place of it.
+    crowded = strip.bands.count(band => {
+      band.is_selected and not seen.written_on(line, band).trim_prefix("•").contains("•")
+    })
+
+    expect row.count(cell => cell.glyph == '▏') == strip.bands.size - crowded
   }
 }
 
