@@ -46,6 +46,20 @@ test "each control character but Ctrl-C and Ctrl-Z closes the help" with scenari
   })
 }
 
+test "the keypad's 5 closes the help, and otherwise does nothing" with scenarios {
+  option = each("", "--unattended")
+  scenarios.run(program.main, autostart: false, () => {
+    var exhibit = Exhibit.start("--village 2 {option}")
+    before = exhibit.press("bb")
+    expect before.contains("[1950]")
+    for key in ["\x1b[E", "\x1bOE", "\x1b[G"] {
+      expect exhibit.press("?").contains("Press any key")
+      expect exhibit.press(key) == before
+      expect exhibit.press(key) == before
+    }
+  })
+}
+
 test "q and Ctrl-C keep their meaning on the help page" with scenarios {
   (key, status) = each(("q", 0), ("Q", 0), ("\x03", 130))
   scenarios.run(program.main, autostart: false, () => {
