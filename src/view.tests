@@ -216,6 +216,54 @@ test "any other key closes the help, with any modifiers, and changes nothing els
     == (not is_unattended and (key, mods) is (:char('q' | 'Q'), :plain))
 }
 
+type Letter = u8 where it is 'A'..='Z' | 'a'..='z'
+type KeyNumber = Int where 1 <= it < 200  // The next two mark a paste.
+
+// The ways in which terminals send a key that types no text. The library can name only some of
+// them.
+type SentKey = middle | console_middle | lettered(Letter) | numbered(KeyNumber) | kitty(u8)
+
+fn SentKey.bytes(self, mods: tui.Mods) -> Text {
+  held = if mods is :plain { "" } else { "{Int(mods) + 1}" }
+  after_number = if mods is :plain { "" } else { ";{held}" }
+  match self {
+    :middle => if mods is :plain { "\x1b[E" } else { "\x1b[1;{held}E" }
+    :console_middle => "\x1b[G"
+    :lettered(letter) => "\x1bO{held}{Char(letter)}"
+    :numbered(number) => "\x1b[{number}{after_number}~"
+    :kitty(offset) => "\x1b[{57344 + Int(offset)}{after_number}u"
+  }
+}
+
+test "a key closes the help however it's sent, and changes nothing else" (
+  key: SentKey,
+  mods: tui.Mods,
+  is_unattended: Bool,
+) {
+  var visit = Visit.new(is_unattended: is_unattended)
+  before = visit.press(each("", "bt"))
+  expect visit.press("?").text().contains("Press any key")
+  expect visit.press(key.bytes(mods)).runs() == before.runs() and not visit.session.has_quit()
+}
+
+test "what a terminal sends that isn't a key leaves the help open" {
+  var visit = Visit.new()
+  help_page = visit.press("?")
+  for sent in [
+    "\x1b[I",               // focus
+    "\x1b[<0;5;5M",         // a click
+    "\x1b[200~b\x1b[201~",  // a paste
+    "\x1b[201~",            // the end of one
+    "\x1b[57427;1:3u",      // a key's release
+    "\x1b[?1u",             // and four replies
+    "\x1b[0n",
+    "\x1b[8;24;80t",
+    "\x1b]11;rgb:0000/0000/0000\x07",
+  ] {
+    expect visit.press(sent).runs() == help_page.runs()
+  }
+}
+
 test "with two villagers, only pointing at a star dots anything, as the help says" {
   var visit = Visit.new()
   expect visit.press("2 m?").text().contains("dot their pieces (with two villagers, at a ★)")
