@@ -52,5 +52,6 @@
 - Names recur across generations, but never within one, between parent and child, or for a founder or someone alive today.
 - With no colors and fewer than 36 rows, a card's column that has a piece in both sets is `█`. In a taller window each set has its own row of `▀`.
 - Any key closes the help, with or without Shift or Ctrl, and changes nothing else. Only q, Ctrl-C and Ctrl-Z keep their meaning there, and with `--unattended` they close it too.
+- The keypad's 5 without Num Lock counts as a key there, and so does any other that the terminal library can't name. Away from the help they do nothing. A paste or a terminal's reply isn't a key.
 - A paste marker that's typed by hand isn't guarded against, even with `--unattended`. README.md says how to recover.
 - A smaller window than 80 by 24 shows a request for more room.
