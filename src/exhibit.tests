@@ -217,7 +217,37 @@ test "--help says how to stop an unattended exhibit" with scenarios {
   })
 }
 
-// README.md gives this limit, and this way to recover.
+// README.md gives the limits in the next three tests, and these ways to recover.
+test "Alt and a letter count as Esc and then that letter" with scenarios {
+  option = each("", "--unattended")
+  scenarios.run(program.main, autostart: false, () => {
+    var exhibit = Exhibit.start("--village 2 {option}")
+    expect exhibit.press("bb?").contains("Press any key")
+    before = exhibit.press("\x1bb")
+    expect before.contains("[1925]")
+    expect exhibit.press("?").contains("Press any key") and exhibit.press("\x1bO") == before
+    expect exhibit.press("\x1bO") == before
+    expect exhibit.press("\x1bb").contains("[1975]")
+  })
+}
+
+test "Alt-] and 1 swallow letters until a pause, Enter or an arrow" with scenarios {
+  start = each("\x1b]1", "\x1bP1", "\x1b_G")
+  (way_out, then_shown) = each(("", "[1950]"), ("\r", "[1925]"), ("\x1b[C", "Said, born in 1950"))
+  scenarios.run(program.main, autostart: false, () => {
+    var exhibit = Exhibit.start("--village 2")
+    opening = exhibit.screen()
+    _ = exhibit.press("bb")
+    for keys in [start, "r", "r", "r"] {
+      exhibit.process.type_text(keys)
+      wait(500ms)
+    }
+
+    expect exhibit.press(way_out).contains(then_shown)
+    expect exhibit.press("r") == opening
+  })
+}
+
 test "after a typed paste marker, keys work again once the end marker is typed" with scenarios {
   option = each("", "--unattended")
   scenarios.run(program.main, autostart: false, () => {

@@ -255,6 +255,7 @@ test "what a terminal sends that isn't a key leaves the help open" {
     "\x1b[200~b\x1b[201~",  // a paste
     "\x1b[201~",            // the end of one
     "\x1b[57427;1:3u",      // a key's release
+    "\x1b]1r",              // Alt-], 1 and a letter
     "\x1b[?1u",             // and four replies
     "\x1b[0n",
     "\x1b[8;24;80t",
