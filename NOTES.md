@@ -36,7 +36,7 @@
 - While some bands are dotted, the others fade, except for two villagers' bright and dull ones.
 - A site can be shared with both of the other villager's sets. Its strip then shows one meeting: the one in the person at the cursor, or else the more recent. The count includes both, and m visits both.
 - m goes to the next star after the cursor in reading order, then further back, and then around again.
-- A step back or forward starts the cursor on the generation's first star in reading order. With no star, it's on whoever has the most colored sites, and then the most lines.
+- A step back or forward starts the cursor on the generation's first star in reading order. With no star, it's on whoever has the most colored sites. With one villager or a founder, the most lines break a tie, but not with two villagers. Any tie that's left goes to the first in reading order.
 - What "can still be found" of a founder is the share of their sites that anyone in the generation on show has, however many have it.
 - After a step, t opens the page of lines for a relative, gray or colored, and ends any animation. While picking, or on someone outside the family, it does nothing and the hints don't offer it.
 - On a line, everyone below the ancestor shows the set that they got from the person above. A site has the ancestor's color only if it came through everyone above on that line. Someone with no such site is gray, whatever other lines brought them.

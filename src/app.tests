@@ -93,6 +93,28 @@ test "after a step either way, m visits every star before it leaves" (seed: Int,
   }
 }
 
+test "with no star, a step starts on the first with the most sites, and lines break some ties" (
+  seed: Int,
+  picked: Seat,
+) {
+  var app = App.new(seed)
+  app.begin(each(Story.all))
+  for _ in 0..picked { app.move_cursor(:right) }
+  if app.needs_companion() { app.go_on() }
+  for _ in 0..founding_depth {
+    app.go_on()
+    cards = app.scene().cards
+    if cards.any(card => card.is_starred) { continue }
+    ranks = cards.map(card => {
+      (card.paint.inked_sites(), if app.story is :relatives { 0 } else { card.lines })
+    })
+
+    for seat, rank in ranks {
+      expect if seat < app.cursor { rank < ranks[app.cursor] } else { rank <= ranks[app.cursor] }
+    }
+  }
+}
+
 test "every sentence fits the narrowest window" (
   seed: Int,
   story: Story,

@@ -137,6 +137,21 @@ test "a step starts on a generation's first star, and m goes on from there" {
   expect is_at_star(visit.press("f"), "Leo", 1850)
 }
 
+fn Visit.colored_sites(self, name: Str) -> Int {
+  card = @app.scene().cards.first_where(card => card.name == name) else panic("no {name}")
+  card.paint.inked_sites()
+}
+
+test "lines break a tie for the cursor with one villager, but not with two" {
+  var visit = Visit.new(4)
+  expect ui.highlighted_text(visit.press("2 bbbbb")).contains("Igor")
+  expect visit.colored_sites("Igor") == 31 and visit.colored_sites("Priya") == 31
+
+  frame = visit.press("rbbbbbbb")
+  expect ui.highlighted_text(frame).contains("Dara ×8") and frame.text().contains("Sami ×7")
+  expect visit.colored_sites("Sami") == 19 and visit.colored_sites("Dara") == 19
+}
+
 test "m visits each starred founder before it goes around" {
   var visit = Visit.new(1)
   expect is_at_star(visit.press("2 " + "b".repeat(12)), "Dalia", 1700)
