@@ -1,7 +1,7 @@
 # Notes
 
 ## Open questions
-- Should r bring a new village with `--unattended` and no `--village`? The ticket that added r says that without `--village` it's a new one at random, but rule 8 says that no key changes an unattended exhibit's village, and the ticket doesn't lift that. So there r clears everything else and keeps the village. If visitors should get a new one, rule 8 needs an exception for r.
+None.
 
 ## Rules that must always hold
 1. However far back I step, the traced pieces cover my villager's chromosomes exactly once, with no gap and no overlap.
@@ -46,7 +46,7 @@
 - A site has a ★, in every row and on the set that carried it, if the line brings it to a shared stretch that meets in this ancestor.
 - Esc or t closes the page, and keeps the generation and the cursor. Space, Enter, b, f, m, 1, 2, 3, Tab and n close it and then act as usual, even if that's to do nothing. The help, and the keys that `--unattended` ignores, leave it on the same line.
 - A blank row separates the ancestor's two sets from the rest of a line.
-- r, in either case, goes to the opening screen from anywhere but the help, even in a window that's too small. The village is the one that `--village` names, even after n. Without that option it's drawn at random as at launch, unless the exhibit is unattended.
+- r, in either case, goes to the opening screen from anywhere but the help, even in a window that's too small. The village is the one that `--village` names, even after n. Without that option it's drawn at random as at launch. With `--unattended` r keeps the village, even one that was chosen at random.
 - The hints have "r restart" just before "? help" whenever the whole row then fits the window, up to its last column. No other hint gives way to it.
 - The longest line, the hints and the help each fit 80 by 24. With colors or without, a kept site on a line is `█`, a lost one is `·` and a starred one is `★`.
 - Names recur across generations, but never within one, between parent and child, or for a founder or someone alive today.

@@ -294,6 +294,17 @@ test "with no options, r opens a village at random" with scenarios {
   })
 }
 
+test "unattended, r keeps a village that was chosen at random" with scenarios {
+  scenarios.run(program.main, autostart: false, () => {
+    var exhibit = Exhibit.start("--unattended")
+    number = exhibit.village()
+    for _ in 0..10 {
+      _ = exhibit.press("r")
+      expect exhibit.village() == number
+    }
+  })
+}
+
 test "unattended, r starts afresh in the same village, and q still does nothing" with scenarios {
   option = each("--village 2", "")
   scenarios.run(program.main, autostart: false, () => {
