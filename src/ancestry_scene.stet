@@ -48,6 +48,16 @@ pub fn build(history: Village, villager: Seat, depth: Depth, cursor: Seat) -> Sc
     }
   }
 
+  // After a step, the selected bands are those that came from the person at the cursor.
+  claim every side: Side {
+    every band in result.strips[Int(side)].bands {
+      every site in band.start..band.end {
+        origin = true_origin(history, 0, Strand { seat: villager, side }, site, depth)
+        band.is_selected == (depth > 0 and origin.seat == cursor)
+      }
+    }
+  }
+
   traced = ancestry.trace_back(history, villager, depth)
   ancestors = ancestry.ancestors(history, villager, depth)
   proof ancestry.givers_are_ancestors(history, villager, depth)

@@ -65,6 +65,25 @@ pub fn build(history: Village, first: Seat, second: Seat, depth: Depth, cursor: 
       )
   }
 
+  claim every side: Side {
+    selects_meetings(
+      history,
+      Strand { seat: first, side },
+      second,
+      depth,
+      cursor,
+      result.strips[Int(side)],
+    )
+      and selects_meetings(
+        history,
+        Strand { seat: second, side },
+        first,
+        depth,
+        cursor,
+        result.strips[2 + Int(side)],
+      )
+  }
+
   proof ancestry.givers_are_ancestors(history, first, depth)
   proof ancestry.givers_are_ancestors(history, second, depth)
   walk = Walk {
@@ -139,6 +158,37 @@ spec fn is_true_band(
   }
 }
 
+// The selected bands are those that meet in the person at the cursor.
+spec fn selects_meetings(
+  history: Village,
+  own: Strand,
+  other: Seat,
+  depth: Depth,
+  cursor: Seat,
+  strip: Strip,
+) -> Bool {
+  every band in strip.bands {
+    every site: Site {
+      if band.start <= site < band.end {
+        band.is_selected == meets_either_in(history, own, other, site, depth, cursor)
+      }
+    }
+  }
+}
+
+spec fn meets_either_in(
+  history: Village,
+  own: Strand,
+  other: Seat,
+  site: Site,
+  depth: Depth,
+  seat: Seat,
+) -> Bool {
+  any side: Side {
+    kinship.meets_in_person(history, own, Strand { seat: other, side }, site, depth, seat)
+  }
+}
+
 // A name alone means someone in the generation on show. Anyone else needs their year of birth too.
 spec fn identifies(history: Village, depth: Depth, label: Str, place: Meeting) -> Bool {
   name = history.people[place.depth][place.strand.seat].name
@@ -188,6 +238,14 @@ fn Walk.is_at_cursor(self, meeting: Meeting) -> Bool {
 // visitor is pointing at, and then the one that they reach first.
 fn Walk.meeting_at(self, partner: Partner, side: Side, site: Site) -> Meeting? {
   claim @may_show(partner, side, site, result)
+  claim (result is some(meeting) and @is_at_cursor(meeting)) == meets_either_in(
+    @history,
+    Strand { seat: @villagers[Int(partner)], side },
+    @villagers[1 - Int(partner)],
+    site,
+    @depth,
+    @cursor,
+  )
 
   meetings = @stretches.filter_map(stretch => {
     own_side = if partner is :first { stretch.first } else { stretch.second }
@@ -200,6 +258,29 @@ fn Walk.meeting_at(self, partner: Partner, side: Side, site: Site) -> Meeting? {
   prove every theirs: Side, depth: Depth {
     if have_met(@history, own, Strand { seat: other, side: theirs }, site, depth) {
       any place in meetings { place.depth <= depth }
+    }
+  } by {
+    spec (of_first, of_second) = if partner is :first { (side, theirs) } else { (theirs, side) }
+    prove ever_meet(
+      @history,
+      Strand { seat: @villagers[0], side: of_first },
+      Strand { seat: @villagers[1], side: of_second },
+      site,
+    )
+    prove @stretches.count(stretch => covers(stretch, of_first, of_second, site)) == 1
+  }
+
+  // So one that's in the person at the cursor is there to be preferred.
+  prove every theirs: Side {
+    if kinship.meets_in_person(
+      @history,
+      own,
+      Strand { seat: other, side: theirs },
+      site,
+      @depth,
+      @cursor,
+    ) {
+      any place in meetings { place.depth == @depth and place.strand.seat == @cursor }
     }
   } by {
     spec (of_first, of_second) = if partner is :first { (side, theirs) } else { (theirs, side) }
@@ -236,6 +317,14 @@ fn Walk.strip(self, partner: Partner, side: Side) -> Strip {
     Strand { seat: @villagers[Int(partner)], side },
     @villagers[1 - Int(partner)],
     @depth,
+    result,
+  )
+  claim selects_meetings(
+    @history,
+    Strand { seat: @villagers[Int(partner)], side },
+    @villagers[1 - Int(partner)],
+    @depth,
+    @cursor,
     result,
   )
 

@@ -33,6 +33,19 @@ pub fn build(history: Village, founder: Seat, depth: Depth, cursor: Seat) -> Sce
     }
   }
 
+  // After a step, the selected bands are those that the person at the cursor has, in either set.
+  claim every side: Side {
+    every band in result.strips[Int(side)].bands {
+      every site in band.start..band.end {
+        band.is_selected
+          == (depth < founding_depth and any own: Side {
+            true_origin(history, depth, Strand { seat: cursor, side: own }, site, founding_depth)
+              == Strand { seat: founder, side }
+          })
+      }
+    }
+  }
+
   person = history.person(founding_depth, founder)
   is_picking = depth == founding_depth
   cards = descendant_cards(history, founder, depth)
