@@ -261,12 +261,6 @@ fn Walk.meeting_at(self, partner: Partner, side: Side, site: Site) -> Meeting? {
     }
   } by {
     spec (of_first, of_second) = if partner is :first { (side, theirs) } else { (theirs, side) }
-    prove ever_meet(
-      @history,
-      Strand { seat: @villagers[0], side: of_first },
-      Strand { seat: @villagers[1], side: of_second },
-      site,
-    )
     prove @stretches.count(stretch => covers(stretch, of_first, of_second, site)) == 1
   }
 
