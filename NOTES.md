@@ -52,7 +52,7 @@ None.
 - Names recur across generations, but never within one, between parent and child, or for a founder or someone alive today.
 - With no colors and fewer than 36 rows, a card's column that has a piece in both sets is `█`. In a taller window each set has its own row of `▀`.
 - Any key closes the help, with or without Shift or Ctrl, and changes nothing else. Only q, Ctrl-C and Ctrl-Z keep their meaning there, and with `--unattended` they close it too. The two rules about Alt below are exceptions.
-- The keypad's 5 without Num Lock counts as a key there, and so does any other that the terminal library can't name. Away from the help they do nothing. A paste or a terminal's reply isn't a key.
+- The keypad's 5 without Num Lock closes the help too. So does any other key that the terminal library can't name, if it begins `Esc O`, or is `Esc [`, any numbers, and E, G, ~ or u. Away from the help they do nothing. A paste or a terminal's reply isn't a key.
 - Alt and a letter count as Esc and then that letter, so Alt-b closes the help and also steps back. Alt and a capital O begins other keys' sequences, so alone it only closes the help.
 - Alt-] followed at once by 1 is read as the start of a terminal's reply. It and the letters after it do nothing, not even close the help, until a pause of a second or so, Enter or an arrow. README.md gives two more such pairs.
 - A paste marker that's typed by hand isn't guarded against, even with `--unattended`. README.md says how to recover.
