@@ -1,6 +1,7 @@
 // These tests type into the whole program on a simulated machine, and read its terminal back.
 import extra/tui
 import server/scenarios { HostProcess, run_command, start_command, wait }
+import ./keyboard { Key }
 import ./main as program
 import ./screen { Screen }
 
@@ -61,7 +62,7 @@ test "the keypad's 5 closes the help, and otherwise does nothing" with scenarios
 }
 
 test "q and Ctrl-C keep their meaning on the help page" with scenarios {
-  (key, status) = each(("q", 0), ("Q", 0), ("\x03", 130))
+  (key, status) = each(("q", 0), ("Q", 0), ("{Key.ctrl_c}", 130))
   scenarios.run(program.main, autostart: false, () => {
     var exhibit = Exhibit.start("--village 2")
     expect exhibit.press("b?").contains("Press any key")
@@ -96,9 +97,9 @@ test "with no colors, a card shows both sets where both have a piece" with scena
 test "with no colors, a piece that its name fills still has a dot" with scenarios {
   scenarios.run(program.main, autostart: false, () => {
     var exhibit = Exhibit.start("NO_COLOR=1 --village 3")
-    shown = exhibit.press("bbbb\x1b[C\x1b[C")
+    shown = exhibit.press("bbbb{Key.right}{Key.right}")
     expect shown.contains("•Yusuf") and shown.count("•") == 1
-    expect exhibit.press("\x1b[C").contains("▏Yusuf")
+    expect exhibit.press("{Key.right}").contains("▏Yusuf")
   })
 }
 
@@ -112,9 +113,11 @@ test "an unattended exhibit ignores q, n, Ctrl-C and Ctrl-Z, and ends at SIGTERM
     var exhibit = Exhibit.start("--unattended --village 2")
     before = exhibit.press("bb")
     expect before.contains("2 generations back, Marco has 4 ancestors.")
-    for key in ["q", "Q", "n", "N", "\x03", "\x1a"] { expect exhibit.press(key) == before }
+    for key in ["q", "Q", "n", "N", "{Key.ctrl_c}", "{Key.ctrl_z}"] {
+      expect exhibit.press(key) == before
+    }
 
-    hints = exhibit.press("\x1b").lines()[23].trim()
+    hints = exhibit.press("{Key.escape}").lines()[23].trim()
     expect hints == "←↑↓→ choose  Space step back  r restart  ? help"
     expect exhibit.process.exit_code() is none and not exhibit.has_given_terminal_back()
 
@@ -132,10 +135,10 @@ test "an unattended exhibit runs on from the help and from a small window" with 
     help = exhibit.press("?")
     expect help.contains("Ashmere is village 2.")
     expect not help.words().has("q") and not help.words().has("n")
-    expect exhibit.press("\x03") == first
+    expect exhibit.press("{Key.ctrl_c}") == first
 
     expect exhibit.resize(60, 20).trim() == "Please enlarge the window\nto 80 by 24."
-    _ = exhibit.press("qn\x03\x1a")
+    _ = exhibit.press("qn{Key.ctrl_c}{Key.ctrl_z}")
     expect exhibit.resize(80, 24) == first
     expect exhibit.process.exit_code() is none and not exhibit.has_given_terminal_back()
   })
@@ -143,7 +146,8 @@ test "an unattended exhibit runs on from the help and from a small window" with 
 
 // q, n, Ctrl-C and Ctrl-Z, as plain bytes and in the two newer protocols, and then Ctrl-D, Ctrl-\
 // and r.
-const attempts = "qQnN\x03\x1a\x1b[113;2u\x1b[99;5u\x1b[122;5u\x1b[27;5;99~\x04\x1crR"
+const attempts =
+  "qQnN{Key.ctrl_c}{Key.ctrl_z}\x1b[113;2u\x1b[99;5u\x1b[122;5u\x1b[27;5;99~\x04\x1crR"
 
 test "no key gets out of an unattended exhibit, wherever the visitor is" with scenarios {
   // The attempts follow at once, so they come in the middle of any step.
@@ -169,16 +173,19 @@ test "unattended, the page of lines stays through the keys that do nothing" with
     first = exhibit.screen()
     expect exhibit.press("t") == first
 
-    page = exhibit.press("bbbbbt\x1b[C")
+    page = exhibit.press("bbbbbt{Key.right}")
     expect page.contains("Line 2 of 3 from Astrid to Marco.")
     expect page.lines()[23].trim() == "←→ other lines  Esc close  r restart  ? help"
-    for key in ["q", "n", "\x03", "\x1a", "\x1b[A", "\x1b[B"] { expect exhibit.press(key) == page }
-    expect exhibit.press("?").contains("Press any key") and exhibit.press("\x1b") == page
+    for key in ["q", "n", "{Key.ctrl_c}", "{Key.ctrl_z}", "{Key.up}", "{Key.down}"] {
+      expect exhibit.press(key) == page
+    }
+
+    expect exhibit.press("?").contains("Press any key") and exhibit.press("{Key.escape}") == page
     expect exhibit.press("f").contains("[1900]")
 
     var cards = exhibit.press("b")
     for _ in 0..36 {
-      if not cards.contains("Tariq, born in 1875") { cards = exhibit.press("\x1b[C") }
+      if not cards.contains("Tariq, born in 1875") { cards = exhibit.press("{Key.right}") }
     }
 
     expect cards.contains("Tariq, born in 1875") and cards.contains("isn't descended from him")
@@ -202,7 +209,7 @@ test "with no colors, kept, lost and starred sites differ, and the last column s
 }
 
 test "without --unattended, Ctrl-Z still suspends, even from the help" with scenarios {
-  keys = each("\x1a", "?\x1a")
+  keys = each("{Key.ctrl_z}", "?{Key.ctrl_z}")
   scenarios.run(program.main, autostart: false, () => {
     var exhibit = Exhibit.start("")
     _ = exhibit.press(keys)
@@ -223,17 +230,18 @@ test "Alt and a letter count as Esc and then that letter" with scenarios {
   scenarios.run(program.main, autostart: false, () => {
     var exhibit = Exhibit.start("--village 2 {option}")
     expect exhibit.press("bb?").contains("Press any key")
-    before = exhibit.press("\x1bb")
+    before = exhibit.press("{Key.escape}b")
     expect before.contains("[1925]")
-    expect exhibit.press("?").contains("Press any key") and exhibit.press("\x1bO") == before
-    expect exhibit.press("\x1bO") == before
-    expect exhibit.press("\x1bb").contains("[1975]")
+    expect exhibit.press("?").contains("Press any key") and exhibit.press("{Key.escape}O") == before
+    expect exhibit.press("{Key.escape}O") == before
+    expect exhibit.press("{Key.escape}b").contains("[1975]")
   })
 }
 
 test "Alt-] and 1 swallow letters until a pause, Enter or an arrow" with scenarios {
   start = each("\x1b]1", "\x1bP1", "\x1b_G")
-  (way_out, then_shown) = each(("", "[1950]"), ("\r", "[1925]"), ("\x1b[C", "Said, born in 1950"))
+  (way_out, then_shown) =
+    each(("", "[1950]"), ("{Key.enter}", "[1925]"), ("{Key.right}", "Said, born in 1950"))
   scenarios.run(program.main, autostart: false, () => {
     var exhibit = Exhibit.start("--village 2")
     opening = exhibit.screen()
@@ -254,7 +262,7 @@ test "after a typed paste marker, keys work again once the end marker is typed" 
     var exhibit = Exhibit.start("--village 2 {option}")
     for key in "\x1b[200~".chars { _ = exhibit.press("{key}") }
     stuck = exhibit.screen()
-    expect exhibit.press("1bq\x03") == stuck and exhibit.process.exit_code() is none
+    expect exhibit.press("1bq{Key.ctrl_c}") == stuck and exhibit.process.exit_code() is none
 
     for key in "\x1b[201~".chars { _ = exhibit.press("{key}") }
     expect exhibit.press("1b").contains("1 generation back, Marco has 2 ancestors.")
@@ -311,7 +319,7 @@ test "unattended, r starts afresh in the same village, and q still does nothing"
     var exhibit = Exhibit.start("{option} --unattended")
     (opening, number) = (exhibit.screen(), exhibit.village())
     expect option == "" or opening.contains("Marco, born in 2000")
-    expect exhibit.press("\x1b[Cbbbt").contains("Line 1 of ")
+    expect exhibit.press("{Key.right}bbbt").contains("Line 1 of ")
     expect exhibit.press("r") == opening and exhibit.village() == number
     expect exhibit.press("q") == opening and exhibit.process.exit_code() is none
   })

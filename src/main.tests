@@ -2,6 +2,7 @@
 import sockets { FakeSignals }
 import system { FakeEnv, FakeLog, FakeStdin, FakeStdout }
 import unix { FakeTerminal }
+import ./keyboard { Key }
 
 with Env = FakeEnv.new(),
   Log = FakeLog.new(),
@@ -13,7 +14,7 @@ with Env = FakeEnv.new(),
 test "q quits, and the terminal is put back" {
   // If the q were lost, the program would rightly keep running.
   run_as_written()
-  Stdin.after(1s, "\x1b[C")
+  Stdin.after(1s, "{Key.right}")
   Stdin.after(2s, "q")
   expect main() == 0 and Terminal.mode is :normal
   expect Stdout.out.contains("Ancestors Who Left No Trace")
@@ -21,7 +22,7 @@ test "q quits, and the terminal is put back" {
 
 test "Ctrl-C isn't a success, and the terminal is put back" {
   run_as_written()
-  Stdin.after(1s, "\x03")
+  Stdin.after(1s, "{Key.ctrl_c}")
   expect main() == 130 and Terminal.mode is :normal
 }
 

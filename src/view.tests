@@ -2,17 +2,13 @@
 import ./ancestry_scene
 import ./genome
 import ./invent
+import ./keyboard { Key }
 import ./kinship_scene
 import ./legacy_scene
 import ./model
 import ./scene { Scene }
 import ./screen { Screen, Window }
 import ./village { Depth, Seat, Village }
-
-const up = "\x1b[A"
-const down = "\x1b[B"
-const right = "\x1b[C"
-const left = "\x1b[D"
 
 type Visit { app: App, setup: Setup, session: ui.Session }
 
@@ -46,7 +42,7 @@ test "the first screen names everyone alive today" {
 
 test "the arrows point at a villager, who is introduced" {
   var visit = Visit.new()
-  frame = visit.press(down + right)
+  frame = visit.press("{Key.down}{Key.right}")
   name = visit.app.history.people[0][7].name
   expect ui.highlighted_text(frame).contains(name)
   expect frame.text().contains("{name}, born in 2000, is the ")
@@ -114,13 +110,13 @@ test "pieces fly for under a second, and only then does anyone go gray" {
 
 test "two villagers are compared, and m shows where a stretch meets" {
   var visit = Visit.new()
-  expect visit.press(each("2", "\t")).text().contains("Pick the first")
+  expect visit.press(each("2", "{Key.tab}")).text().contains("Pick the first")
   today = visit.app.history.people[0]
   expect visit.press(" ").text().contains("{today[0].name} and {today[6].name} share ")
   frame = visit.press("m")
   name = visit.app.history.person(visit.app.depth, visit.app.cursor).name
   expect ui.highlighted_text(frame).contains("{name} ★")
-  expect visit.press("\x1b").text().contains("Pick the first")
+  expect visit.press("{Key.escape}").text().contains("Pick the first")
 }
 
 fn is_at_star(frame: Frame, name: Str, year: Int) -> Bool {
@@ -193,16 +189,16 @@ test "at a meeting, 256 colors don't turn the second villager gray" {
 
 test "Space walks forward from a founder as far as today" {
   var visit = Visit.new()
-  expect visit.press(each("3", "\t\t")).text().contains("founded Otterford")
+  expect visit.press(each("3", "{Key.tab}{Key.tab}")).text().contains("founded Otterford")
   expect visit.press(" ").text().contains("1 generation on")
   expect visit.press(" ".repeat(20)).text().contains("12 generations on")
-  expect visit.press("\x1b").text().contains("[1700]")
+  expect visit.press("{Key.escape}").text().contains("[1700]")
 }
 
 test "the help names the village, and the key that closes it does nothing else" {
   var visit = Visit.new()
   expect visit.press(each("?", "h", "H")).text().contains("Otterford is village 1.")
-  expect visit.press(each(" ", "b", "z", "?", "\x1b")).text().contains("[2000]")
+  expect visit.press(each(" ", "b", "z", "?", "{Key.escape}")).text().contains("[2000]")
 }
 
 test "Shift-Tab, Shift-Up and Ctrl-A close the help too" {
@@ -223,7 +219,7 @@ test "any other key closes the help, with any modifiers, and changes nothing els
   is_unattended: Bool,
 ) {
   var visit = Visit.new(is_unattended: is_unattended)
-  before = visit.press(each("", "b" + right, "2 m", "3f", "bbbbbt" + right))
+  before = visit.press(each("", "b{Key.right}", "2 m", "3f", "bbbbbt{Key.right}"))
   _ = visit.press("?")
   visit.session.send_event(:key(key, mods))
   expect (visit.render().runs() == before.runs()) == (is_unattended or not is_way_out(key, mods))
@@ -285,27 +281,27 @@ test "with two villagers, only pointing at a star dots anything, as the help say
   expect visit.press("2 m?").text().contains("dot their pieces (with two villagers, at a ★)")
   _ = visit.press("?")
   for _ in 0..36 {
-    frame = visit.press(right)
+    frame = visit.press("{Key.right}")
     expect frame.text().contains("•") == ui.highlighted_text(frame).contains("★")
   }
 }
 
 test "a piece that its name fills has a dot in place of its crack" {
   var visit = Visit.new(3)
-  frame = visit.press("bbbb" + right + right)
+  frame = visit.press("bbbb{Key.right}{Key.right}")
   seen = Screen.of(frame)
   expect frame.text().contains("5% of ") and frame.text().contains("Yusuf, born in 1900")
   expect seen.line(seen.find_line("from father")).contains("•Yusuf")
   expect frame.text().count("•") == 1
-  expect visit.press(right).text().contains("▏Yusuf")
+  expect visit.press("{Key.right}").text().contains("▏Yusuf")
 
   visit.session.resize((100, 24))
-  expect visit.press(left).text().contains("▏Yusuf••")
+  expect visit.press("{Key.left}").text().contains("▏Yusuf••")
 }
 
 test "each of Tariq's three pieces has a dot, whatever its width" {
   var visit = Visit.new(2)
-  seen = Screen.of(visit.press("b" + down + down + right.repeat(4)))
+  seen = Screen.of(visit.press("b{Key.down}{Key.down}" + "{Key.right}".repeat(4)))
   expect seen.line(seen.find_line("from father")).ends_with("  •Tariq▏Tariq•▏•")
   expect not seen.line(seen.find_line("from mother")).contains("•")
 }
@@ -351,36 +347,15 @@ test "the hints, the help and a small window offer q and n only if they work" {
   }
 }
 
-type KeyIndex = Int where 0 <= it < 19
+// A key that doesn't end or suspend the program.
+type SafeKey = Key where it is not :ctrl_c | :ctrl_z
 
-// One of `action_keys`, or a change of the window's size, or a pause of some frames.
-type Action = key(KeyIndex) | resize(u8, u8) | pause(u8)
-
-const action_keys = [
-  " ",
-  " ",
-  "\r",
-  "b",
-  "f",
-  "m",
-  "1",
-  "2",
-  "3",
-  "\t",
-  "\x1b",
-  "n",
-  "?",
-  "t",
-  "r",
-  up,
-  down,
-  right,
-  left,
-]
+// A key, or a change of the window's size, or a pause of some frames.
+type Action = key(SafeKey) | resize(u8, u8) | pause(u8)
 
 fn Visit.act(edit self, action: Action) -> Frame {
   match action {
-    :key(index) => @session.send_keys(action_keys[index], uses_alt: false)
+    :key(key) => @session.send_keys(key.bytes, uses_alt: false)
     :resize(columns, rows) => @session.resize((Int(columns), Int(rows)))
     :pause(frames) => @session.advance(flight.frame_time * Int(frames))
   }
@@ -408,21 +383,8 @@ test "no other bytes break it either, at any point of any story" (typed: Bursts)
   }
 }
 
-table Press | bytes: Str {
-  go_on     | " "
-  enter     | "\r"
-  back      | "b"
-  forward   | "f"
-  left      | "\x1b[D"
-  right     | "\x1b[C"
-  up        | "\x1b[A"
-  down      | "\x1b[B"
-  again     | "\x1b"
-  one       | "1"
-  two       | "2"
-  founder   | "3"
-  tab       | "\t"
-}
+// The keys that choose a story, its people and a generation.
+type ModeledKey = SafeKey where it is not :m | :t | :r | :n | :question
 
 // What the visitor has asked to see, going by the keys in README.md.
 type Request { story: Story = :ancestors, first: Seat? = none, picked: Seat = 0, depth: Depth = 0 }
@@ -431,27 +393,28 @@ fn Request.start(self) -> Depth {
   if @story is :legacy { 12 } else { 0 }
 }
 
-fn Request.press(edit self, press: Press) {
+fn Request.press(edit self, key: ModeledKey) {
   awaits_first = @story is :relatives and @first is none
-  match press {
-    :go_on if awaits_first => (@first, @picked) = (@picked, (@picked + 6) % 36)
-    :go_on => @press(if @story is :legacy { :forward } else { :back })
-    :enter => @press(:go_on)
-    :back => if not awaits_first { @depth = min(@depth + 1, 12) }
-    :forward => @depth = max(@depth - 1, 0)
+  match key {
+    :space if awaits_first => (@first, @picked) = (@picked, (@picked + 6) % 36)
+    :space => @press(if @story is :legacy { :f } else { :b })
+    :enter => @press(:space)
+    :b => if not awaits_first { @depth = min(@depth + 1, 12) }
+    :f => @depth = max(@depth - 1, 0)
     :left => @choose(35)
     :right => @choose(1)
     :up => @choose(30)
     :down => @choose(6)
-    :again => @begin(@story)
+    :escape => @begin(@story)
     :one => @begin(:ancestors)
     :two => @begin(:relatives)
-    :founder => @begin(:legacy)
+    :three => @begin(:legacy)
     :tab => @begin(match @story {
       :ancestors => :relatives
       :relatives => :legacy
       :legacy => :ancestors
     })
+    else => panic("the model leaves out this key")
   }
 }
 
@@ -476,11 +439,11 @@ fn Request.scene(self, history: Village, cursor: Seat) -> Scene {
   kinship_scene.build(history, first, @picked, @depth, cursor)
 }
 
-fn expect_requested_scenes(seed: Int, presses: [Press]) {
+fn expect_requested_scenes(seed: Int, keys: [ModeledKey]) {
   var visit = Visit.new(seed), request = Request {}
-  for press in presses {
-    seen = Screen.of(visit.press(press.bytes))
-    request.press(press)
+  for key in keys {
+    seen = Screen.of(visit.press(key.bytes))
+    request.press(key)
     cursor = if request.depth == request.start() { request.picked } else { visit.app.cursor }
     shown = request.scene(visit.app.history.value, cursor)
     wanted = Window { columns: 80, rows: 24 }.show(shown, cursor)
@@ -490,29 +453,29 @@ fn expect_requested_scenes(seed: Int, presses: [Press]) {
   }
 }
 
-type Presses = List<Press> where it.size <= 24
+type ModeledKeys = List<ModeledKey> where it.size <= 24
 
 test "the screen shows the people and the generation that the keys asked for" (
   seed: Int,
-  presses: Presses,
+  keys: ModeledKeys,
 ) {
-  expect_requested_scenes(seed, presses)
+  expect_requested_scenes(seed, keys)
 }
 
 test "each story follows its pick while the visitor looks around, and steps both ways" {
   expect_requested_scenes(1, [
-    each(Press.one, :two, :founder),
+    each(Key.one, :two, :three),
     :left,
     :up,
-    :go_on,
+    :space,
     :up,
-    :go_on,
+    :space,
     :enter,
     :right,
     :down,
-    :back,
-    :forward,
-    :again,
+    :b,
+    :f,
+    :escape,
     :tab,
     :one,
   ])
@@ -547,7 +510,7 @@ test "t shows Astrid's three lines to Marco" {
     == "1875 Astrid 100%, 1900 Seth 50%, 1925 Hazel 43%, 1950 Isla 28%, 1975 Tariq 19%, 2000 Marco 19%"
   expect has_line(first, "19% of Marco's chromosomes came down this line.")
 
-  second = visit.press(right)
+  second = visit.press("{Key.right}")
   expect shares_on(second) == "Astrid 100%, Karim 50%, Petra 26%, Basil 9%, Mina 9%, Marco 9%"
   seen = Screen.of(second)
   marco = seen.find_line("2000 Marco")
@@ -558,47 +521,45 @@ test "t shows Astrid's three lines to Marco" {
     expect seen.rows[marco][column].style.color == palette.color(:rainbow(:father), site)
   }
 
-  third = visit.press(right)
+  third = visit.press("{Key.right}")
   expect shares_on(third) == "Astrid 100%, Karim 50%, Helga 23%, Ivy 12%, Mina 10%, Marco 0%"
   expect Screen.of(third).rows[marco][1].style == palette.name(:gray)
   expect has_line(third, "On this line, the last piece ended with Mina, born in 1975.")
 
-  expect visit.press(right).runs() == first.runs() and visit.press(left).runs() == third.runs()
-  expect visit.press(each("\x1b", "t", "T")).runs() == before.runs()
+  expect visit.press("{Key.right}").runs() == first.runs()
+    and visit.press("{Key.left}").runs() == third.runs()
+  expect visit.press(each("{Key.escape}", "t", "T")).runs() == before.runs()
 }
 
 test "none of a gray ancestor's lines brought anything" {
   var visit = Visit.new(2)
-  first = visit.press("bbbbb" + up.repeat(4) + "t")
+  first = visit.press("bbbbb" + "{Key.up}".repeat(4) + "t")
   expect has_line(first, "No line brought anything.")
   expect shares_on(first) == "Mina 100%, Kira 50%, Helga 17%, Ivy 4%, Mina 4%, Marco 0%"
-  expect shares_on(visit.press(right))
+  expect shares_on(visit.press("{Key.right}"))
     == "Mina 100%, Kira 50%, Petra 28%, Basil 22%, Mina 5%, Marco 0%"
-  third = visit.press(right)
+  third = visit.press("{Key.right}")
   expect shares_on(third) == "Mina 100%, Leo 50%, Malik 19%, Rufus 3%, Tariq 3%, Marco 0%"
   expect has_line(third, "On this line, the last piece ended with Tariq, born in 1975.")
 }
 
 test "a founder's lines to a gray descendant go by how long they kept a piece" {
   var visit = Visit.new(2)
-  expect has_line(
-    visit.press("3" + down + "fffff" + down + left + "t"),
-    "No line brought anything.",
-  )
+  expect has_line(visit.press("3{Key.down}fffff{Key.down}{Key.left}t"), "No line brought anything.")
   expect people_on(visit.render()).has("1800 Erin 3%")
   for last in ["Erin, born in 1800", "Keiko, born in 1775", "Tomas, born in 1750"] {
     expect has_line(visit.render(), "On this line, the last piece ended with {last}.")
-    _ = visit.press(right)
+    _ = visit.press("{Key.right}")
   }
 
-  expect shares_on(visit.press(left))
+  expect shares_on(visit.press("{Key.left}"))
     == "Anouk 100%, Vera 50%, Tomas 5%, Kira 0%, Erin 0%, Pablo 0%"
 }
 
 fn Visit.point_at(edit self, name: Str) -> Frame {
   seat = @app.history.people[@app.depth].find_where(person => person.name == name)
     else panic("no {name}")
-  @press(right.repeat((seat - @app.cursor).floor_mod(36)))
+  @press("{Key.right}".repeat((seat - @app.cursor).floor_mod(36)))
 }
 
 test "Elias's 225 lines to Marco are the same from either end" {
@@ -611,7 +572,7 @@ test "Elias's 225 lines to Marco are the same from either end" {
   expect has_line(first, "8% of Marco's chromosomes came down this line.")
   expect hints_on(first) == "←→ other lines  Esc close  r restart  ? help  q quit"
 
-  last = back.press(left)
+  last = back.press("{Key.left}")
   expect has_line(last, "Line 225 of 225 from Elias to Marco.")
   expect has_line(last, "On this line, the last piece ended with Rufus, born in 1775.")
 
@@ -621,8 +582,8 @@ test "Elias's 225 lines to Marco are the same from either end" {
   _ = forward.point_at("Marco")
   _ = forward.press("t")
   for _ in 0..225 {
-    expect Screen.of(forward.render()).rows[1..] == Screen.of(back.press(right)).rows[1..]
-    _ = forward.press(right)
+    expect Screen.of(forward.render()).rows[1..] == Screen.of(back.press("{Key.right}")).rows[1..]
+    _ = forward.press("{Key.right}")
   }
 }
 
@@ -657,15 +618,15 @@ test "t works, and is offered, just for a relative after a step" (
   }
 
   for _ in 0..looks { visit.app.move_cursor(:right) }
-  _ = visit.press(right)
+  _ = visit.press("{Key.right}")
   visit.expect_t_only_for_family()
 }
 
 test "t tells family from outsiders across a whole generation" {
   var visit = Visit.new(2)
-  _ = visit.press(each("bbbbb", "2 bbbbb", "3" + down + "fffff"))
+  _ = visit.press(each("bbbbb", "2 bbbbb", "3{Key.down}fffff"))
   for _ in 0..36 {
-    _ = visit.press(right)
+    _ = visit.press("{Key.right}")
     visit.expect_t_only_for_family()
   }
 }
@@ -681,11 +642,11 @@ test "t opens the page while pieces are flying" {
 }
 
 test "the other keys close the page, and then act as usual" {
-  lead_in = each("b", "bbbbb", "b".repeat(12), "2 bbbbb", "3f", "3" + down + "f".repeat(12))
-  key = each(" ", "\r", "b", "f", "m", "1", "2", "3", "\t")
+  lead_in = each("b", "bbbbb", "b".repeat(12), "2 bbbbb", "3f", "3{Key.down}" + "f".repeat(12))
+  key = each(" ", "{Key.enter}", "b", "f", "m", "1", "2", "3", "{Key.tab}")
   var traced = Visit.new(2), usual = Visit.new(2)
   expect traced.press(lead_in + "t").text().contains("Line 1 of ")
-  expect traced.press(right + key).runs() == usual.press(lead_in + key).runs()
+  expect traced.press("{Key.right}" + key).runs() == usual.press(lead_in + key).runs()
 }
 
 test "n and q work from the page too" {
@@ -724,13 +685,13 @@ test "Down goes from Levi's lines to Marco to those to Maud, and both have the s
   expect shares_on(marco) == "Levi 100%, Vik 50%, Aziz 31%, Ivy 21%, Mina 13%, Marco 7%"
   expect hints_on(marco)
     == "←→ other lines  ↑↓ other villager  Esc close  r restart  ? help  q quit"
-  expect not visit.press(right).text().contains("★")
+  expect not visit.press("{Key.right}").text().contains("★")
 
-  switch = each(up, down)
+  switch = each("{Key.up}", "{Key.down}")
   maud = visit.press(switch)
   expect has_line(maud, "Line 1 of 2 from Levi to Maud.")
   expect shares_on(maud) == "Levi 100%, Bo 50%, Fiona 37%, Ada 21%, Joel 14%, Maud 13%"
-  expect not visit.press(right).text().contains("★")
+  expect not visit.press("{Key.right}").text().contains("★")
   expect visit.press(switch).runs() == marco.runs()
 
   both: List<Int> = [46, 47]
@@ -741,15 +702,15 @@ test "Down goes from Levi's lines to Marco to those to Maud, and both have the s
 
 test "a line with stars comes before one that brought more" {
   var visit = Visit.new(2)
-  expect is_at_star(visit.press("2 bbbbbt" + down + "m"), "Lena", 1875)
+  expect is_at_star(visit.press("2 bbbbbt{Key.down}m"), "Lena", 1875)
   expect is_at_star(visit.press("mm"), "Rita", 1850)
-  first = visit.press("t" + down)
+  first = visit.press("t{Key.down}")
   expect has_line(first, "Line 1 of 5 from Rita to Maud.")
   expect has_line(first, "10% of Maud's chromosomes came down this line.")
   expect has_line(first, "Lines that brought something: 3 of 5, with 28% in all.")
   expect stars_on(first)[2..].all(sites => sites.size == 8)
 
-  second = visit.press(right)
+  second = visit.press("{Key.right}")
   expect has_line(second, "13% of Maud's chromosomes came down this line.")
   expect not second.text().contains("★")
 }
@@ -765,8 +726,8 @@ fn Visit.expect_villagers_in_turn(edit self) {
   first = @press("t")
   expect first.text().contains(" to {names[0]}.")
   expect hints_on(first).contains("↑↓") == (names.size == 2)
-  expect @press(down).text().contains(" to {names[names.size - 1]}.")
-  expect @press(up).runs() == first.runs()
+  expect @press("{Key.down}").text().contains(" to {names[names.size - 1]}.")
+  expect @press("{Key.up}").runs() == first.runs()
   _ = @press("t")
 }
 
@@ -786,7 +747,7 @@ test "that holds for the ancestors of the first, of the second and of both" {
   var visit = Visit.new(2)
   _ = visit.press("2 " + "b".repeat(each(1, 3, 5)))
   for _ in 0..36 {
-    _ = visit.press(right)
+    _ = visit.press("{Key.right}")
     visit.expect_villagers_in_turn()
   }
 }
@@ -811,7 +772,7 @@ test "r forgets the last pick, which 1 remembers" {
 
 test "r works on the page of lines, and while pieces are flying" {
   var visit = Visit.new(2)
-  expect visit.press("3" + down + "ffffft").text().contains(" from Anouk to ")
+  expect visit.press("3{Key.down}ffffft").text().contains(" from Anouk to ")
   expect visit.press("R").runs() == opening_screen(2).runs()
   expect ui.highlighted_text(visit.press("3")).contains("Bruno")
 
@@ -858,7 +819,7 @@ test "after r, the same keys give the same screens as in a new exhibit" (
   later: Actions,
 ) {
   var used = Visit.new(seed, is_unattended: is_unattended)
-  _ = used.press(each(right, "2 mt", "3" + down + "ff"))
+  _ = used.press(each("{Key.right}", "2 mt", "3{Key.down}ff"))
   for action in earlier { _ = used.act(action) }
   used.session.send_keys(if used.app.shows_help { "rr" } else { "r" })
   _ = used.render()
@@ -868,7 +829,7 @@ test "after r, the same keys give the same screens as in a new exhibit" (
   expect used.render().runs() == fresh.render().runs()
   for action in later {
     // Each would draw a village of its own.
-    if action is :key(index) and action_keys[index] == "n" and not is_unattended { continue }
+    if action is :key(:n) and not is_unattended { continue }
     expect used.act(action).runs() == fresh.act(action).runs()
   }
 }
@@ -901,7 +862,7 @@ test "the hints offer r where there's room, and it works where there isn't" {
 
 test "at any width, the hints are whole, and lack r only if it wouldn't fit" {
   var visit = Visit.new(2, (200, 24), is_unattended: each(false, true))
-  keys = each("", "b", "b" + down, "bt", "2", "2 ", "2 b", "2 b" + up, "2 bbbbbt", "3", "3f")
+  keys = each("", "b", "b{Key.down}", "bt", "2", "2 ", "2 b", "2 b{Key.up}", "2 bbbbbt", "3", "3f")
   whole = hints_on(visit.press(keys))
   expect whole.contains("  r restart  ? help")
   for columns in 80..=100 {
