@@ -23,6 +23,9 @@ pub table Key | bytes: Str {
   ctrl_z      | "\x1a"
 }
 
+// A key that doesn't end or suspend the program.
+pub type SafeKey = Key where it is not :ctrl_c | :ctrl_z
+
 // In a string, a key stands for its bytes, so a test can type "bb{Key.right}t".
 pub Key is Shown {
   fn text(self) -> Text { @bytes }

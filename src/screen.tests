@@ -1,5 +1,6 @@
 // Reads a frame back cell by cell, as a visitor would see it.
 import colors { ColorSupport }
+import extra/term_ui as ui
 import extra/tui { Color, Frame, Style }
 import ./ancestry_scene
 import ./app { Story }
@@ -45,6 +46,18 @@ pub fn Screen.find_line(self, start: Str) -> Int {
   }
 
   panic("no line starts with {start}")
+}
+
+pub fn has_line(frame: Frame, text: Str) -> Bool {
+  frame.text().lines().any(line => line.trim() == text)
+}
+
+// The last row, in a window of 24 rows.
+pub fn hints_on(frame: Frame) -> Text { Screen.of(frame).line(23) }
+
+// The cursor is on someone who has this name and a star, in the generation born that year.
+pub fn is_at_star(frame: Frame, name: Str, year: Int) -> Bool {
+  ui.highlighted_text(frame).contains("{name} ★") and frame.text().contains("[{year}]")
 }
 
 // The color that fills a blank cell of this style, on a terminal that may have few to choose from.

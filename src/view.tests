@@ -1,38 +1,14 @@
-// A Session runs the view with no terminal.
 import ./ancestry_scene
 import ./genome
 import ./invent
-import ./keyboard { Key }
+import ./keyboard { Key, SafeKey }
 import ./kinship_scene
 import ./legacy_scene
 import ./model
 import ./scene { Scene }
-import ./screen { Screen, Window }
+import ./screen { Screen, Window, has_line, hints_on, is_at_star }
 import ./village { Depth, Seat, Village }
-
-type Visit { app: App, setup: Setup, session: ui.Session }
-
-fn Visit.new(seed: Int = 1, size: (Int, Int) = (80, 24), is_unattended: Bool = false) -> Visit {
-  setup = Setup { terminal: :true_color, is_unattended, village: seed }
-  Visit { app: launch(setup), setup, session: ui.Session.new(size) }
-}
-
-fn Visit.render(edit self) -> Frame {
-  @session.render((edit provider) => with ui.View = edit provider { show(edit @app, @setup) })
-}
-
-// Returns the screen after these keys are typed, and any pieces have landed.
-fn Visit.press(edit self, keys: Str) -> Frame {
-  @session.send_keys(keys, uses_alt: false)
-  _ = @render()
-  while @app.flight is not none { _ = @next_frame() }
-  @render()
-}
-
-fn Visit.next_frame(edit self) -> Frame {
-  @session.advance(flight.frame_time)
-  @render()
-}
+import ./visit { Action, Visit }
 
 test "the first screen names everyone alive today" {
   var visit = Visit.new()
@@ -117,10 +93,6 @@ test "two villagers are compared, and m shows where a stretch meets" {
   name = visit.app.history.person(visit.app.depth, visit.app.cursor).name
   expect ui.highlighted_text(frame).contains("{name} ★")
   expect visit.press("{Key.escape}").text().contains("Pick the first")
-}
-
-fn is_at_star(frame: Frame, name: Str, year: Int) -> Bool {
-  ui.highlighted_text(frame).contains("{name} ★") and frame.text().contains("[{year}]")
 }
 
 test "a step starts on a generation's first star, and m goes on from there" {
@@ -347,22 +319,6 @@ test "the hints, the help and a small window offer q and n only if they work" {
   }
 }
 
-// A key that doesn't end or suspend the program.
-type SafeKey = Key where it is not :ctrl_c | :ctrl_z
-
-// A key, or a change of the window's size, or a pause of some frames.
-type Action = key(SafeKey) | resize(u8, u8) | pause(u8)
-
-fn Visit.act(edit self, action: Action) -> Frame {
-  match action {
-    :key(key) => @session.send_keys(key.bytes, uses_alt: false)
-    :resize(columns, rows) => @session.resize((Int(columns), Int(rows)))
-    :pause(frames) => @session.advance(flight.frame_time * Int(frames))
-  }
-
-  @render()
-}
-
 test "no keys or window sizes break the exhibit" (seed: Int, actions: List<Action>) {
   var visit = Visit.new(seed)
   for action in actions {
@@ -492,12 +448,6 @@ fn people_on(frame: Frame) -> List<Text> {
 // The same on one line, without the years.
 fn shares_on(frame: Frame) -> Text { people_on(frame).map(person => person[5..]).join(", ") }
 
-fn has_line(frame: Frame, text: Str) -> Bool {
-  frame.text().lines().any(line => line.trim() == text)
-}
-
-fn hints_on(frame: Frame) -> Text { Screen.of(frame).line(23) }
-
 test "t shows Astrid's three lines to Marco" {
   var visit = Visit.new(2)
   before = visit.press("bbbbb")
@@ -554,12 +504,6 @@ test "a founder's lines to a gray descendant go by how long they kept a piece" {
 
   expect shares_on(visit.press("{Key.left}"))
     == "Anouk 100%, Vera 50%, Tomas 5%, Kira 0%, Erin 0%, Pablo 0%"
-}
-
-fn Visit.point_at(edit self, name: Str) -> Frame {
-  seat = @app.history.people[@app.depth].find_where(person => person.name == name)
-    else panic("no {name}")
-  @press("{Key.right}".repeat((seat - @app.cursor).floor_mod(36)))
 }
 
 test "Elias's 225 lines to Marco are the same from either end" {
