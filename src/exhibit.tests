@@ -1,13 +1,14 @@
-// These tests type into the whole program on a simulated machine, and read its terminal back.
+// Runs the whole program on a simulated machine, for the tests of what a Visit leaves out, such as
+// Ctrl-C, signals and NO_COLOR.
 import extra/tui
 import server/scenarios { HostProcess, run_command, start_command, wait }
 import ./keyboard { Key }
 import ./main as program
 import ./screen { Screen }
 
-type Exhibit { process: HostProcess, pane: tui.Pane, bytes_shown: Size = 0 }
+pub type Exhibit { pub process: HostProcess, pub pane: tui.Pane, bytes_shown: Size = 0 }
 
-fn Exhibit.start(arguments: Str) -> Exhibit {
+pub fn Exhibit.start(arguments: Str) -> Exhibit {
   process = start_command(arguments, has_terminal: true)
   var exhibit = Exhibit { process, pane: tui.Pane.new(80, 24, 0) }
   _ = exhibit.screen()
@@ -15,7 +16,7 @@ fn Exhibit.start(arguments: Str) -> Exhibit {
 }
 
 // Returns what the terminal shows once any pieces have landed.
-fn Exhibit.screen(edit self) -> Text {
+pub fn Exhibit.screen(edit self) -> Text {
   wait(1s)
   output = @process.terminal_output()
   _ = @pane.push(output.bytes[@bytes_shown..])
@@ -23,52 +24,15 @@ fn Exhibit.screen(edit self) -> Text {
   @pane.frame(0).text()
 }
 
-fn Exhibit.press(edit self, keys: Str) -> Text {
+pub fn Exhibit.press(edit self, keys: Str) -> Text {
   @process.type_text(keys)
   @screen()
 }
 
-fn Exhibit.resize(edit self, columns: tui.Dimension, rows: tui.Dimension) -> Text {
+pub fn Exhibit.resize(edit self, columns: tui.Dimension, rows: tui.Dimension) -> Text {
   @pane.resize(columns, rows)
   @process.resize(columns, rows)
   @screen()
-}
-
-// The terminal library has its own uses for some of these, which a Session leaves out.
-test "each control character but Ctrl-C and Ctrl-Z closes the help" with scenarios {
-  scenarios.run(program.main, autostart: false, () => {
-    var exhibit = Exhibit.start("--village 2")
-    before = exhibit.press("b")
-    for code in 0..32 {
-      if code is 3 | 26 { continue }
-      expect exhibit.press("?").contains("Press any key")
-      expect exhibit.press("{Char(u8(code))}") == before
-    }
-  })
-}
-
-test "the keypad's 5 closes the help, and otherwise does nothing" with scenarios {
-  option = each("", "--unattended")
-  scenarios.run(program.main, autostart: false, () => {
-    var exhibit = Exhibit.start("--village 2 {option}")
-    before = exhibit.press("bb")
-    expect before.contains("[1950]")
-    for key in ["\x1b[E", "\x1bOE", "\x1b[G"] {
-      expect exhibit.press("?").contains("Press any key")
-      expect exhibit.press(key) == before
-      expect exhibit.press(key) == before
-    }
-  })
-}
-
-test "q and Ctrl-C keep their meaning on the help page" with scenarios {
-  (key, status) = each(("q", 0), ("Q", 0), ("{Key.ctrl_c}", 130))
-  scenarios.run(program.main, autostart: false, () => {
-    var exhibit = Exhibit.start("--village 2")
-    expect exhibit.press("b?").contains("Press any key")
-    _ = exhibit.press(key)
-    expect exhibit.process.exit_code() == status
-  })
 }
 
 // The row below this person's name.

@@ -48,3 +48,8 @@ pub fn Visit.act(edit self, action: Action) -> Frame {
 
   @render()
 }
+
+pub fn opening_screen(seed: Int) -> Frame {
+  var visit = Visit.new(seed)
+  visit.render()
+}
