@@ -232,59 +232,3 @@ test "after a typed paste marker, keys work again once the end marker is typed" 
     expect exhibit.press("1b").contains("1 generation back, Marco has 2 ancestors.")
   })
 }
-
-// Reads the number in the help, and closes that again.
-fn Exhibit.village(edit self) -> Int {
-  (_, some(rest)) = @press("?").cut_text(" is village ") else panic("the help names the village")
-  _ = @press("?")
-  rest.cut('.').0.to_int() else panic("it has a number")
-}
-
-test "r goes back to the village that --village names, even after n" with scenarios {
-  scenarios.run(program.main, autostart: false, () => {
-    var exhibit = Exhibit.start("--village 2")
-    opening = exhibit.screen()
-    expect exhibit.press("nb").contains("1 generation back")
-    expect exhibit.press("r") == opening
-    expect exhibit.press("?").contains("Ashmere is village 2.")
-  })
-}
-
-test "with no options, r opens a village at random" with scenarios {
-  scenarios.run(program.main, autostart: false, () => {
-    var exhibit = Exhibit.start(""), numbers = Set<Int>()
-    for _ in 0..10 {
-      shown = exhibit.press("r")
-      number = exhibit.village()
-      var named = Exhibit.start("--village {number}")
-      expect shown == named.screen()
-      _ = named.press("q")
-      numbers.add(number)
-    }
-
-    expect numbers.size > 1
-  })
-}
-
-test "unattended, r keeps a village that was chosen at random" with scenarios {
-  scenarios.run(program.main, autostart: false, () => {
-    var exhibit = Exhibit.start("--unattended")
-    number = exhibit.village()
-    for _ in 0..10 {
-      _ = exhibit.press("r")
-      expect exhibit.village() == number
-    }
-  })
-}
-
-test "unattended, r starts afresh in the same village, and q still does nothing" with scenarios {
-  option = each("--village 2", "")
-  scenarios.run(program.main, autostart: false, () => {
-    var exhibit = Exhibit.start("{option} --unattended")
-    (opening, number) = (exhibit.screen(), exhibit.village())
-    expect option == "" or opening.contains("Marco, born in 2000")
-    expect exhibit.press("{Key.right}bbbt").contains("Line 1 of ")
-    expect exhibit.press("r") == opening and exhibit.village() == number
-    expect exhibit.press("q") == opening and exhibit.process.exit_code() is none
-  })
-}

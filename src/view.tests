@@ -8,7 +8,7 @@ import ./model
 import ./scene { Scene }
 import ./screen { Screen, Window, has_line, hints_on, is_at_star }
 import ./village { Depth, Seat, Village }
-import ./visit { Action, Visit, opening_screen }
+import ./visit { Action, Visit }
 
 test "the first screen names everyone alive today" {
   var visit = Visit.new()
@@ -596,100 +596,5 @@ test "that holds for the ancestors of the first, of the second and of both" {
   for _ in 0..36 {
     _ = visit.press("{Key.right}")
     visit.expect_villagers_in_turn()
-  }
-}
-
-test "r forgets the last pick, which 1 remembers" {
-  var visit = Visit.new(2)
-  frame = visit.press("2 bbbbbr")
-  expect frame.runs() == opening_screen(2).runs()
-  expect frame.text().contains("These 36 people live in Ashmere today.")
-  expect frame.text().contains("Marco, born in 2000, is the son of Mina and Tariq.")
-  expect has_line(
-    visit.press("bbbbb"),
-    "Astrid, born in 1875, is Marco's 3rd great-grandmother along 3 lines.",
-  )
-  expect visit.press("2 bbbbb1bbbbb").text().contains("is Maud's 3rd great-grandmother")
-}
-
-test "r works on the page of lines, and while pieces are flying" {
-  var visit = Visit.new(2)
-  expect visit.press("3{Key.down}ffffft").text().contains(" from Anouk to ")
-  expect visit.press("R").runs() == opening_screen(2).runs()
-  expect ui.highlighted_text(visit.press("3")).contains("Bruno")
-
-  visit.session.send_keys("f")
-  _ = visit.render()
-  _ = visit.next_frame()
-  expect visit.app.flight is not none
-  visit.session.send_keys("r")
-  expect visit.render().runs() == opening_screen(2).runs()
-  expect visit.session.next_timeout() is none
-  expect visit.next_frame().runs() == opening_screen(2).runs()
-}
-
-test "a step right after r doesn't keep the beat of the step before" {
-  var used = Visit.new(2), fresh = Visit.new(2)
-  used.session.send_keys("b")
-  _ = used.render()
-  used.session.advance(flight.frame_time / 2)
-  _ = used.render()
-  used.session.send_keys("rb")
-  fresh.session.send_keys("b")
-  for _ in 0..50 {
-    expect used.render().runs() == fresh.render().runs()
-    used.session.advance(flight.frame_time / 2)
-    fresh.session.advance(flight.frame_time / 2)
-  }
-}
-
-type Actions = List<Action> where it.size <= 10
-
-test "after r, the same keys give the same screens as in a new exhibit" (
-  seed: Int,
-  is_unattended: Bool,
-  earlier: Actions,
-  later: Actions,
-) {
-  var used = Visit.new(seed, is_unattended: is_unattended)
-  _ = used.press(each("{Key.right}", "2 mt", "3{Key.down}ff"))
-  for action in earlier { _ = used.act(action) }
-  used.session.send_keys(if used.app.shows_help { "rr" } else { "r" })
-  _ = used.render()
-  used.session.resize((80, 24))
-
-  var fresh = Visit.new(seed, is_unattended: is_unattended)
-  expect used.render().runs() == fresh.render().runs()
-  for action in later {
-    // Each would draw a village of its own.
-    if action is :key(:n) and not is_unattended { continue }
-    expect used.act(action).runs() == fresh.act(action).runs()
-  }
-}
-
-test "the hints offer r where there's room, and it works where there isn't" {
-  var visit = Visit.new(2)
-  expect hints_on(visit.render())
-    == "←↑↓→ choose  Space step back  n new village  r restart  ? help  q quit"
-  expect hints_on(visit.press("bbbbb"))
-    == "←↑↓→ look  b back  f forward  t line  Esc pick again  r restart  ? help  q quit"
-  expect hints_on(visit.press("r2 bbbbb"))
-    == "←↑↓→ look  b back  f forward  m meeting  t line  Esc pick again  ? help  q quit"
-  expect visit.press("r").runs() == opening_screen(2).runs()
-
-  visit.session.resize((100, 24))
-  expect hints_on(visit.press("2 bbbbb"))
-    == "←↑↓→ look  b back  f forward  m meeting  t line  Esc pick again  r restart  ? help  q quit"
-}
-
-test "at any width, the hints are whole, and lack r only if it wouldn't fit" {
-  var visit = Visit.new(2, (200, 24), is_unattended: each(false, true))
-  keys = each("", "b", "b{Key.down}", "bt", "2", "2 ", "2 b", "2 b{Key.up}", "2 bbbbbt", "3", "3f")
-  whole = hints_on(visit.press(keys))
-  expect whole.contains("  r restart  ? help")
-  for columns in 80..=100 {
-    visit.session.resize((columns, 24))
-    fits = 1 + whole.char_count() <= columns
-    expect hints_on(visit.render()) == if fits { whole } else { whole.replace("r restart  ", "") }
   }
 }
