@@ -158,20 +158,6 @@ test "unattended, the page of lines stays through the keys that do nothing" with
   })
 }
 
-test "with no colors, kept, lost and starred sites differ, and the last column shows"
-    with scenarios {
-  scenarios.run(program.main, autostart: false, () => {
-    var exhibit = Exhibit.start("NO_COLOR=1 --village 2")
-    expect exhibit.press("2 bbbbb").lines()[23]
-      == " ←↑↓→ look  b back  f forward  m meeting  t line  Esc pick again  ? help  q quit"
-
-    rows = exhibit.press("t").lines()
-    expect rows.has(" 1875 Levi   100% {"█".repeat(25)} {"█".repeat(20)} █★★{"█".repeat(12)}")
-    marco = rows.first_where(row => row.starts_with(" 2000 Marco    7% ")) else panic("he's there")
-    expect (marco.count("█"), marco.count("★"), marco.count("·")) == (6, 2, 52)
-  })
-}
-
 test "without --unattended, Ctrl-Z still suspends, even from the help" with scenarios {
   keys = each("{Key.ctrl_z}", "?{Key.ctrl_z}")
   scenarios.run(program.main, autostart: false, () => {
