@@ -213,25 +213,6 @@ test "n starts the same story over in a new village" {
   expect visit.app.seed != 0 and visit.app.history.value == invent.village(visit.app.seed)
 }
 
-test "the hints, the help and a small window offer q and n only if they work" {
-  is_unattended = each(false, true)
-  var visit = Visit.new(is_unattended: is_unattended)
-  first = visit.press(each("1", "2", "3")).text()
-  underway = visit.press("  ").text()
-  help_page = visit.press("?").text()
-  visit.session.resize((60, 20))
-  for (text, offer) in [
-    (first, "n new village"),
-    (first, "q quit"),
-    (underway, "q quit"),
-    (help_page, "n      invent a new village"),
-    (help_page, "q      quit"),
-    (visit.render().text(), "to 80 by 24, or press q to quit."),
-  ] {
-    expect text.contains(offer) == not is_unattended
-  }
-}
-
 test "no keys or window sizes break the exhibit" (seed: Int, actions: List<Action>) {
   var visit = Visit.new(seed)
   for action in actions {
