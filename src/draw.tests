@@ -1,8 +1,12 @@
-import colors { ColorSupport }
 import extra/tui { Color }
+import server/scenarios
 import ./app { Story }
+import ./exhibit { Exhibit }
 import ./invent
+import ./main as program
+import ./model
 import ./screen { Sample, Screen, Window }
+import ./visit { Visit }
 
 // The color that shows in a column and a half row.
 fn Screen.pixel(self, column: Int, y: Int) -> Color {
@@ -175,4 +179,50 @@ test "a step forward takes off from the parents' cards, and lands on the childre
   if story is :legacy { expect held.has_all(leaving) } else { expect leaving == held }
   while not step.has_landed() { step.advance() }
   expect window.show(children, 0, step).inked_pixels() == window.show(children, 0).inked_pixels()
+}
+
+test "on the screen, an ancestor has color or says that they left no trace" (
+  seed: Int,
+  steps: Depth,
+) {
+  var visit = Visit.new(seed, each((80, 24), (133, 41)))
+  frame = visit.press("b".repeat(steps))
+  layout = Layout.fit(frame.columns, frame.rows) else panic("it fits")
+  rows = frame.text().lines().map(line => line.pad_end(frame.columns).char_list())
+  labels = model.copy_down(visit.app.history.value, steps, 0)[0]
+  tree = model.tree_row(visit.app.history.value, 0, 0, steps)
+  for seat in 0..36 {
+    (column, row) = layout.card_corner(seat)
+    var body = ""
+    for line in 1..=layout.strand_height() {
+      for char in rows[row + line][column..column + layout.card_width()] { body.push_char(char) }
+    }
+
+    has_piece = (labels.mother + labels.father).any(label => label.seat == seat)
+    expect (body.contains("▀") or body.contains("▄")) == has_piece
+    expect body.contains("no trace") == (tree.has(seat) and not has_piece)
+  }
+}
+
+// The row below this person's name.
+fn Exhibit.card(self, name: Str) -> Text {
+  seen = Screen.of(@pane.frame(0))
+  for seat in 0..36 {
+    (column, row) = seen.layout.card_corner(seat)
+    end = column + seen.layout.card_width()
+    if seen.text(row, column, end).starts_with("{name} ") { return seen.text(row + 1, column, end) }
+  }
+
+  panic("{name} has no card")
+}
+
+test "with no colors, a card shows both sets where both have a piece" with scenarios {
+  rows = each(24, 35)
+  scenarios.run(program.main, autostart: false, () => {
+    var exhibit = Exhibit.start("NO_COLOR=1 --village 2")
+    _ = exhibit.resize(80, rows)
+    expect exhibit.card("Marco") == "████████████"
+    _ = exhibit.press("bbbbb")
+    expect exhibit.card("Astrid") == " ▄█▀▄▀▄▄▄   "
+  })
 }

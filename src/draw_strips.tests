@@ -1,10 +1,16 @@
 import colors { ColorSupport }
+import extra/term_ui as ui
+import server/scenarios
 import ./app { Story }
+import ./exhibit { Exhibit }
 import ./genome { Side }
 import ./invent
+import ./keyboard { Key }
+import ./main as program
 import ./model
-import ./screen { Sample, Screen, Window }
+import ./screen { Sample, Screen, Window, is_at_star }
 import ./village { Seat }
+import ./visit { Visit }
 
 fn text(label: Str, is_selected: Bool, width: Int) -> Text {
   band_text(Band { start: 0, end: 1, ink: :rainbow(:mother), label, is_selected }, width)
@@ -129,4 +135,62 @@ test "a name on a strip leads to someone who really carried that piece" (
       expect carriers.all(carrier => history.people[depth][carrier.seat].name == name)
     }
   }
+}
+
+test "a piece that its name fills has a dot in place of its crack" {
+  var visit = Visit.new(3)
+  frame = visit.press("bbbb{Key.right}{Key.right}")
+  seen = Screen.of(frame)
+  expect frame.text().contains("5% of ") and frame.text().contains("Yusuf, born in 1900")
+  expect seen.line(seen.find_line("from father")).contains("•Yusuf")
+  expect frame.text().count("•") == 1
+  expect visit.press("{Key.right}").text().contains("▏Yusuf")
+
+  visit.session.resize((100, 24))
+  expect visit.press("{Key.left}").text().contains("▏Yusuf••")
+}
+
+test "with no colors, a piece that its name fills still has a dot" with scenarios {
+  scenarios.run(program.main, autostart: false, () => {
+    var exhibit = Exhibit.start("NO_COLOR=1 --village 3")
+    shown = exhibit.press("bbbb{Key.right}{Key.right}")
+    expect shown.contains("•Yusuf") and shown.count("•") == 1
+    expect exhibit.press("{Key.right}").contains("▏Yusuf")
+  })
+}
+
+test "each of Tariq's three pieces has a dot, whatever its width" {
+  var visit = Visit.new(2)
+  seen = Screen.of(visit.press("b{Key.down}{Key.down}" + "{Key.right}".repeat(4)))
+  expect seen.line(seen.find_line("from father")).ends_with("  •Tariq▏Tariq•▏•")
+  expect not seen.line(seen.find_line("from mother")).contains("•")
+}
+
+test "with two villagers, only pointing at a star dots anything, as the help says" {
+  var visit = Visit.new()
+  expect visit.press("2 m?").text().contains("dot their pieces (with two villagers, at a ★)")
+  _ = visit.press("?")
+  for _ in 0..36 {
+    frame = visit.press("{Key.right}")
+    expect frame.text().contains("•") == ui.highlighted_text(frame).contains("★")
+  }
+}
+
+test "the stretch that meets in Leo has a dot on both villagers' strips, and Rita's don't" {
+  var visit = Visit.new(2)
+  frame = visit.press("2 bbbbbb")
+  seen = Screen.of(frame)
+  expect is_at_star(frame, "Leo", 1850) and frame.text().count("•") == 2
+  expect seen.line(seen.find_line("Marco") + 1).contains("•Leo")
+  expect seen.line(seen.find_line("Maud")).contains("•Leo")
+  expect frame.text().contains("▏Rita")
+}
+
+test "a stretch that met in one Dario isn't labeled as if it came from his gray namesake" {
+  var visit = Visit.new(4)
+  expect visit.press("2 bbb").text().contains("Dario ★")
+
+  frame = visit.press("bb")
+  expect visit.app.scene().cards.any(card => card.name == "Dario" and card.standing is :gray)
+  expect not frame.text().contains("▏Dario")
 }

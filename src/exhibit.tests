@@ -2,9 +2,6 @@
 // Ctrl-C, signals and NO_COLOR.
 import extra/tui
 import server/scenarios { HostProcess, start_command, wait }
-import ./keyboard { Key }
-import ./main as program
-import ./screen { Screen }
 
 pub type Exhibit { pub process: HostProcess, pub pane: tui.Pane, bytes_shown: Size = 0 }
 
@@ -33,38 +30,6 @@ pub fn Exhibit.resize(edit self, columns: tui.Dimension, rows: tui.Dimension) ->
   @pane.resize(columns, rows)
   @process.resize(columns, rows)
   @screen()
-}
-
-// The row below this person's name.
-fn Exhibit.card(self, name: Str) -> Text {
-  seen = Screen.of(@pane.frame(0))
-  for seat in 0..36 {
-    (column, row) = seen.layout.card_corner(seat)
-    end = column + seen.layout.card_width()
-    if seen.text(row, column, end).starts_with("{name} ") { return seen.text(row + 1, column, end) }
-  }
-
-  panic("{name} has no card")
-}
-
-test "with no colors, a card shows both sets where both have a piece" with scenarios {
-  rows = each(24, 35)
-  scenarios.run(program.main, autostart: false, () => {
-    var exhibit = Exhibit.start("NO_COLOR=1 --village 2")
-    _ = exhibit.resize(80, rows)
-    expect exhibit.card("Marco") == "████████████"
-    _ = exhibit.press("bbbbb")
-    expect exhibit.card("Astrid") == " ▄█▀▄▀▄▄▄   "
-  })
-}
-
-test "with no colors, a piece that its name fills still has a dot" with scenarios {
-  scenarios.run(program.main, autostart: false, () => {
-    var exhibit = Exhibit.start("NO_COLOR=1 --village 3")
-    shown = exhibit.press("bbbb{Key.right}{Key.right}")
-    expect shown.contains("•Yusuf") and shown.count("•") == 1
-    expect exhibit.press("{Key.right}").contains("▏Yusuf")
-  })
 }
 
 // The program leaves the alternate screen when it ends, and when it's suspended.

@@ -1,6 +1,7 @@
 import ./ancestry_scene
 import ./invent
 import ./legacy_scene
+import ./visit { Visit }
 
 test "a flight goes from its start to its end without turning back" (from: u8, to: u8) {
   var flight = Flight { movers: [] }, at = Int(from)
@@ -40,4 +41,20 @@ test "going forward, pieces leave from where the parents' scene shows them" (see
     expect parents.cards[mover.from.seat].paint.at(mover.from.side, mover.site) == mover.ink
     expect children.cards[mover.to.seat].paint.at(mover.to.side, mover.site) == mover.ink
   }
+}
+
+test "pieces fly for under a second, and only then does anyone go gray" {
+  var visit = Visit.new()
+  _ = visit.press("bbbbb")
+  visit.session.send_keys("b")
+  var screens = Set.of([visit.render().text()].list()), elapsed = 0s
+  while visit.app.flight is not none {
+    expect not visit.render().text().contains("  no trace")
+    screens.add(visit.next_frame().text())
+    elapsed += frame_time
+  }
+
+  expect screens.size > 10 and elapsed < 1s
+  expect visit.render().text().contains("  no trace")
+  expect visit.session.next_timeout() is none
 }

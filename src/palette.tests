@@ -1,5 +1,6 @@
 import colors { ColorSupport }
-import ./screen
+import ./screen { Screen }
+import ./visit { Visit }
 
 const inks: List<Ink> = [
   :rainbow(:mother),
@@ -70,4 +71,25 @@ test "on any color terminal, no ink can be taken for another in the same story" 
   for site in 0..site_count {
     expect looks_on(terminal, one, site).all(look => not looks_on(terminal, other, site).has(look))
   }
+}
+
+// The style of one site on one of two villagers' four strips.
+fn Screen.strip_style(self, line: Int, site: genome.Site) -> tui.Style {
+  @rows[@layout.strips_row + 1 + line][@layout.strip_columns(site).0].style
+}
+
+test "at a meeting, 16 colors still tell a shared stretch from an unshared one" {
+  var visit = Visit.new()
+  seen = Screen.of(visit.press("2 mmm"))
+  bands = visit.app.scene().strips[0].bands
+  expect bands[0].ink == :unshared(:first) and bands[1].ink == :shared(:first)
+  expect screen.fill_on(:ansi16, seen.strip_style(0, bands[0].start))
+    != screen.fill_on(:ansi16, seen.strip_style(0, bands[1].start))
+}
+
+test "at a meeting, 256 colors don't turn the second villager gray" {
+  var visit = Visit.new()
+  seen = Screen.of(visit.press("2 mmm"))
+  expect visit.app.scene().strips[2].bands[0].ink == :unshared(:second)
+  expect screen.fill_on(:ansi256, seen.strip_style(2, 0)) != screen.fill_on(:ansi256, no_trace)
 }

@@ -1,10 +1,8 @@
 import ./ancestry_scene
-import ./genome
 import ./invent
 import ./keyboard { Key, SafeKey }
 import ./kinship_scene
 import ./legacy_scene
-import ./model
 import ./scene { Scene }
 import ./screen { Screen, Window, is_at_star }
 import ./village { Depth, Seat, Village }
@@ -30,29 +28,6 @@ test "a small window asks for more room, and q still quits" {
   expect visit.session.has_quit()
 }
 
-test "on the screen, an ancestor has color or says that they left no trace" (
-  seed: Int,
-  steps: Depth,
-) {
-  var visit = Visit.new(seed, each((80, 24), (133, 41)))
-  frame = visit.press("b".repeat(steps))
-  layout = Layout.fit(frame.columns, frame.rows) else panic("it fits")
-  rows = frame.text().lines().map(line => line.pad_end(frame.columns).char_list())
-  labels = model.copy_down(visit.app.history.value, steps, 0)[0]
-  tree = model.tree_row(visit.app.history.value, 0, 0, steps)
-  for seat in 0..36 {
-    (column, row) = layout.card_corner(seat)
-    var body = ""
-    for line in 1..=layout.strand_height() {
-      for char in rows[row + line][column..column + layout.card_width()] { body.push_char(char) }
-    }
-
-    has_piece = (labels.mother + labels.father).any(label => label.seat == seat)
-    expect (body.contains("▀") or body.contains("▄")) == has_piece
-    expect body.contains("no trace") == (tree.has(seat) and not has_piece)
-  }
-}
-
 test "the timeline marks the generation on show" {
   var visit = Visit.new()
   expect visit.render().text().contains("1975 [2000]")
@@ -66,22 +41,6 @@ test "only the story on show has its tab highlighted" {
   for story in Story.all {
     expect highlighted.contains(story.title) == (story.title == title)
   }
-}
-
-test "pieces fly for under a second, and only then does anyone go gray" {
-  var visit = Visit.new()
-  _ = visit.press("bbbbb")
-  visit.session.send_keys("b")
-  var screens = Set.of([visit.render().text()].list()), elapsed = 0s
-  while visit.app.flight is not none {
-    expect not visit.render().text().contains("  no trace")
-    screens.add(visit.next_frame().text())
-    elapsed += flight.frame_time
-  }
-
-  expect screens.size > 10 and elapsed < 1s
-  expect visit.render().text().contains("  no trace")
-  expect visit.session.next_timeout() is none
 }
 
 test "two villagers are compared, and m shows where a stretch meets" {
@@ -128,83 +87,12 @@ test "m visits each starred founder before it goes around" {
   }
 }
 
-test "a stretch that met in one Dario isn't labeled as if it came from his gray namesake" {
-  var visit = Visit.new(4)
-  expect visit.press("2 bbb").text().contains("Dario ★")
-
-  frame = visit.press("bb")
-  expect visit.app.scene().cards.any(card => card.name == "Dario" and card.standing is :gray)
-  expect not frame.text().contains("▏Dario")
-}
-
-// The style of one site on one of two villagers' four strips.
-fn Screen.strip_style(self, line: Int, site: genome.Site) -> tui.Style {
-  @rows[@layout.strips_row + 1 + line][@layout.strip_columns(site).0].style
-}
-
-test "at a meeting, 16 colors still tell a shared stretch from an unshared one" {
-  var visit = Visit.new()
-  seen = Screen.of(visit.press("2 mmm"))
-  bands = visit.app.scene().strips[0].bands
-  expect bands[0].ink == :unshared(:first) and bands[1].ink == :shared(:first)
-  expect screen.fill_on(:ansi16, seen.strip_style(0, bands[0].start))
-    != screen.fill_on(:ansi16, seen.strip_style(0, bands[1].start))
-}
-
-test "at a meeting, 256 colors don't turn the second villager gray" {
-  var visit = Visit.new()
-  seen = Screen.of(visit.press("2 mmm"))
-  expect visit.app.scene().strips[2].bands[0].ink == :unshared(:second)
-  expect screen.fill_on(:ansi256, seen.strip_style(2, 0))
-    != screen.fill_on(:ansi256, palette.no_trace)
-}
-
 test "Space walks forward from a founder as far as today" {
   var visit = Visit.new()
   expect visit.press(each("3", "{Key.tab}{Key.tab}")).text().contains("founded Otterford")
   expect visit.press(" ").text().contains("1 generation on")
   expect visit.press(" ".repeat(20)).text().contains("12 generations on")
   expect visit.press("{Key.escape}").text().contains("[1700]")
-}
-
-test "with two villagers, only pointing at a star dots anything, as the help says" {
-  var visit = Visit.new()
-  expect visit.press("2 m?").text().contains("dot their pieces (with two villagers, at a ★)")
-  _ = visit.press("?")
-  for _ in 0..36 {
-    frame = visit.press("{Key.right}")
-    expect frame.text().contains("•") == ui.highlighted_text(frame).contains("★")
-  }
-}
-
-test "a piece that its name fills has a dot in place of its crack" {
-  var visit = Visit.new(3)
-  frame = visit.press("bbbb{Key.right}{Key.right}")
-  seen = Screen.of(frame)
-  expect frame.text().contains("5% of ") and frame.text().contains("Yusuf, born in 1900")
-  expect seen.line(seen.find_line("from father")).contains("•Yusuf")
-  expect frame.text().count("•") == 1
-  expect visit.press("{Key.right}").text().contains("▏Yusuf")
-
-  visit.session.resize((100, 24))
-  expect visit.press("{Key.left}").text().contains("▏Yusuf••")
-}
-
-test "each of Tariq's three pieces has a dot, whatever its width" {
-  var visit = Visit.new(2)
-  seen = Screen.of(visit.press("b{Key.down}{Key.down}" + "{Key.right}".repeat(4)))
-  expect seen.line(seen.find_line("from father")).ends_with("  •Tariq▏Tariq•▏•")
-  expect not seen.line(seen.find_line("from mother")).contains("•")
-}
-
-test "the stretch that meets in Leo has a dot on both villagers' strips, and Rita's don't" {
-  var visit = Visit.new(2)
-  frame = visit.press("2 bbbbbb")
-  seen = Screen.of(frame)
-  expect is_at_star(frame, "Leo", 1850) and frame.text().count("•") == 2
-  expect seen.line(seen.find_line("Marco") + 1).contains("•Leo")
-  expect seen.line(seen.find_line("Maud")).contains("•Leo")
-  expect frame.text().contains("▏Rita")
 }
 
 test "n starts the same story over in a new village" {
