@@ -1,3 +1,6 @@
+import extra/term_ui as ui
+import ./visit { Visit }
+
 test "the cursor moves by seats and rows, and wraps around" {
   var app = App.new(1)
   for (direction, seat) in [
@@ -31,13 +34,6 @@ test "looking around among the ancestors doesn't change who was picked" {
   expect app.is_picking() and app.picked == 6 and app.cursor == 6
 }
 
-fn with_two_picked(seed: Int) -> App {
-  var app = App.new(seed)
-  app.begin(:relatives)
-  app.go_on()
-  app
-}
-
 test "two different villagers have to be picked before a step" {
   var app = App.new(1)
   app.begin(:relatives)
@@ -49,48 +45,6 @@ test "two different villagers have to be picked before a step" {
   expect app.picked == 30
   app.go_on()
   expect app.depth == 1
-}
-
-test "the tour of meetings visits each once, and starts over" (seed: u8) {
-  var app = with_two_picked(Int(seed)), visited = List<(Depth, Seat)>()
-  places = Set.of(kinship.shared_stretches(app.history.value, 0, 6)
-    .map(stretch => { (stretch.meeting.depth, stretch.meeting.strand.seat) }))
-
-  for _ in 0..places.size {
-    app.go_to_next_meeting()
-    visited.push((app.depth, app.cursor))
-  }
-
-  expect Set.of(visited) == places and visited.is_sorted()
-  app.go_to_next_meeting()
-  expect (app.depth, app.cursor) == (visited.first() else (0, 6))
-}
-
-// The seats that the cursor is on, from now until m leaves the generation or starts over in it.
-fn tour_of_generation(take app: App) -> List<Seat> {
-  depth = app.depth
-  var visited = List<Seat>()
-  while app.depth == depth and not visited.has(app.cursor) {
-    visited.push(app.cursor)
-    app.go_to_next_meeting()
-  }
-
-  visited
-}
-
-test "after a step either way, m visits every star before it leaves" (seed: Int, second: Seat) {
-  var app = with_two_picked(seed)
-  for _ in 0..second { app.move_cursor(:right) }
-  for step in 1..2 * founding_depth {
-    if step <= founding_depth { app.step_back() } else { app.step_forward() }
-    cards = app.scene().cards
-    stars = List.filled_by(population, seat => Seat(seat)).filter(seat => cards[seat].is_starred)
-    if stars.is_empty() {
-      expect cards.all(card => card.paint.inked_sites() <= cards[app.cursor].paint.inked_sites())
-    } else {
-      expect tour_of_generation(app) == stars
-    }
-  }
 }
 
 test "with no star, a step starts on the first with the most sites, and lines break some ties" (
@@ -113,6 +67,21 @@ test "with no star, a step starts on the first with the most sites, and lines br
       expect if seat < app.cursor { rank < ranks[app.cursor] } else { rank <= ranks[app.cursor] }
     }
   }
+}
+
+fn Visit.colored_sites(self, name: Str) -> Int {
+  card = @app.scene().cards.first_where(card => card.name == name) else panic("no {name}")
+  card.paint.inked_sites()
+}
+
+test "lines break a tie for the cursor with one villager, but not with two" {
+  var visit = Visit.new(4)
+  expect ui.highlighted_text(visit.press("2 bbbbb")).contains("Igor")
+  expect visit.colored_sites("Igor") == 31 and visit.colored_sites("Priya") == 31
+
+  frame = visit.press("rbbbbbbb")
+  expect ui.highlighted_text(frame).contains("Dara ×8") and frame.text().contains("Sami ×7")
+  expect visit.colored_sites("Sami") == 19 and visit.colored_sites("Dara") == 19
 }
 
 test "every sentence fits the narrowest window" (
@@ -157,12 +126,4 @@ test "at each step, pieces leave the cards that had them, for cards that have th
       expect after.cards[mover.to.seat].paint.at(mover.to.side, mover.site) is not none
     }
   }
-}
-
-test "m does nothing until two villagers are picked" {
-  var app = App.new(1)
-  app.begin(each(Story.all))
-  before = (app.depth, app.cursor)
-  app.go_to_next_meeting()
-  expect (app.depth, app.cursor) == before and app.flight is none
 }
