@@ -1,5 +1,7 @@
+import extra/term_ui as ui
 import ./ancestry_scene
 import ./invent
+import ./keyboard { Key }
 import ./legacy_scene
 import ./visit { Visit }
 
@@ -57,4 +59,21 @@ test "pieces fly for under a second, and only then does anyone go gray" {
   expect screens.size > 10 and elapsed < 1s
   expect visit.render().text().contains("  no trace")
   expect visit.session.next_timeout() is none
+}
+
+test "an arrow lets pieces fly on, unless it picks someone else" {
+  var visit = Visit.new(2)
+  _ = visit.press("bbbb")
+  expect ui.highlighted_text(visit.tap("b")).contains("Astrid")
+  _ = visit.next_frame()
+  expect ui.highlighted_text(visit.tap("{Key.right}")).contains("Levi") and visit.is_animated()
+
+  _ = visit.press("rb")
+  _ = visit.tap("f")
+  _ = visit.next_frame()
+  expect visit.is_animated()
+  frame = visit.tap("{Key.right}")
+  expect not visit.is_animated()
+  expect ui.highlighted_text(frame).contains("Goran") and frame.text().contains("[2000]")
+  expect frame.text().contains("Goran's three pairs of chromosomes")
 }

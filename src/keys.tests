@@ -7,7 +7,7 @@ import ./keyboard { Key, SafeKey }
 import ./kinship_scene
 import ./legacy_scene
 import ./scene { Scene }
-import ./screen { Screen, Window }
+import ./screen { Screen, Window, is_at_star }
 import ./village { Depth, Seat, Village }
 import ./visit { Visit }
 
@@ -25,6 +25,20 @@ test "Space walks forward from a founder as far as today" {
   expect visit.press(" ").text().contains("1 generation on")
   expect visit.press(" ".repeat(20)).text().contains("12 generations on")
   expect visit.press("{Key.escape}").text().contains("[1700]")
+}
+
+test "b does nothing at the founders, and leaves the cursor where it is" {
+  var visit = Visit.new(2)
+  expect ui.highlighted_text(visit.press("b".repeat(12))).contains("Elias")
+  before = visit.press("{Key.right}")
+  expect ui.highlighted_text(before).contains("Jill")
+  expect visit.tap("b").runs() == before.runs() and not visit.is_animated()
+}
+
+test "Caps Lock makes no difference" {
+  var visit = Visit.new(2)
+  expect visit.press("BBBF").text().contains("[1950]")
+  expect is_at_star(visit.press("2 M"), "Hazel", 1925)
 }
 
 test "n starts the same story over in a new village" {

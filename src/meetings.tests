@@ -3,7 +3,7 @@ import extra/term_ui as ui
 import ./app { App, Story }
 import ./keyboard { Key }
 import ./kinship
-import ./screen { is_at_star }
+import ./screen { has_line, is_at_star }
 import ./village { Depth, Seat, founding_depth, population }
 import ./visit { Visit }
 
@@ -91,4 +91,35 @@ test "after a step either way, m visits every star before it leaves" (seed: Int,
       expect tour_of_generation(app) == stars
     }
   }
+}
+
+test "pieces fly only when m goes back by exactly one generation" {
+  var visit = Visit.new(2), stops = List<(Text, Int, Bool)>()
+  _ = visit.press("2 ")
+  for _ in 0..11 {
+    from = visit.app.depth
+    _ = visit.tap("m")
+    has_flown = visit.is_animated()
+    expect has_flown == (visit.app.depth == from + 1)
+
+    name = visit.app.history.person(visit.app.depth, visit.app.cursor).name
+    year = 2000 - 25 * visit.app.depth
+    expect is_at_star(visit.press(""), name, year)
+    stops.push((name, year, has_flown))
+  }
+
+  expect stops[..4]
+    == [("Hazel", 1925, false), ("Levi", 1875, false), ("Lena", 1875, false), ("Leo", 1850, true)]
+  expect stops[9].0 == "Elias" and stops[9].1 == 1700 and stops[10] == ("Hazel", 1925, false)
+}
+
+test "m does nothing for two villagers who share nothing" {
+  var visit = Visit.new(55)
+  today = visit.press("2{Key.right} {Key.down}{Key.down}")
+  expect has_line(today, "Iris and Hana share 0 stretches of chromosome.")
+  expect visit.tap("m").runs() == today.runs() and not visit.is_animated()
+
+  earlier = visit.press("bb")
+  expect earlier.text().contains("[1950]")
+  expect visit.tap("m").runs() == earlier.runs() and not visit.is_animated()
 }

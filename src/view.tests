@@ -1,3 +1,5 @@
+import ./keyboard { Key }
+import ./screen { Screen }
 import ./visit { Action, Visit }
 
 test "the first screen names everyone alive today" {
@@ -10,6 +12,32 @@ test "a small window asks for more room, and q still quits" {
   var visit = Visit.new(size: each((79, 24), (80, 23)))
   expect visit.press(each("q", "Q")).text().contains("enlarge the window")
   expect visit.session.has_quit()
+}
+
+test "keys work in a small window, and shrinking one loses nothing" {
+  var visit = Visit.new(2)
+  visit.session.resize((60, 20))
+  expect visit.press("bb").text().contains("Please enlarge the window")
+  visit.session.resize((80, 24))
+  expect visit.render().text().contains("2 generations back, Marco has 4 ancestors.")
+
+  page = visit.press("bbbt{Key.right}")
+  expect page.text().contains("Line 2 of 3 ")
+  visit.session.resize((60, 20))
+  expect visit.render().text().contains("Please enlarge the window")
+  visit.session.resize((80, 24))
+  expect visit.render().runs() == page.runs()
+}
+
+test "in a large window, the exhibit is 150 columns wide and sits in the middle" {
+  var visit = Visit.new(2, (200, 60))
+  seen = Screen.of(visit.render())
+  expect seen.text(10, 0, 200).starts_with(" ".repeat(25) + "Ancestors Who Left No Trace")
+  expect seen.text(49, 0, 200).starts_with(" ".repeat(25) + "←↑↓→ choose")
+  for strip in ["from mother", "from father"] {
+    cells = seen.rows[seen.find_line(strip)]
+    expect cells.find_last_where(cell => cell.style != cells[0].style) == 174
+  }
 }
 
 test "the timeline marks the generation on show" {

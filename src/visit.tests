@@ -17,10 +17,15 @@ pub fn Visit.render(edit self) -> Frame {
   @session.render((edit provider) => with ui.View = edit provider { view.show(edit @app, @setup) })
 }
 
+// Returns the screen just after these keys are typed, when pieces may still be flying.
+pub fn Visit.tap(edit self, keys: Str) -> Frame {
+  @session.send_keys(keys, uses_alt: false)
+  @render()
+}
+
 // Returns the screen after these keys are typed, and any pieces have landed.
 pub fn Visit.press(edit self, keys: Str) -> Frame {
-  @session.send_keys(keys, uses_alt: false)
-  _ = @render()
+  _ = @tap(keys)
   while @app.flight is not none { _ = @next_frame() }
   @render()
 }
@@ -29,6 +34,9 @@ pub fn Visit.next_frame(edit self) -> Frame {
   @session.advance(flight.frame_time)
   @render()
 }
+
+// The screen will change by itself.
+pub fn Visit.is_animated(self) -> Bool { @session.next_timeout() is not none }
 
 pub fn Visit.point_at(edit self, name: Str) -> Frame {
   seat = @app.history.people[@app.depth].find_where(person => person.name == name)
