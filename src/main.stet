@@ -11,7 +11,8 @@ import screen_io { ScreenIo }
 import terminal
 import extra/term_ui as ui
 import ./app { App }
-import ./view { Setup }
+import ./setup { Setup }
+import ./view
 
 // Walks chromosomes back and forth through the generations of an invented village.
 data Options {
@@ -49,7 +50,7 @@ pub fn main() -> u8 {
     village: options.village,
   }
 
-  var app = view.launch(setup)
+  var app = setup.launch()
   ending = run_on_screen(edit app, setup) catch e {
     return io.report(1, "ancestors: can't use the terminal: {e}")
   }

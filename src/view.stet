@@ -1,5 +1,4 @@
 // What the screen shows, and what each key does.
-import colors { ColorSupport }
 import extra/term_ui as ui
 import extra/tui { Frame }
 import ./app { App, Story }
@@ -10,15 +9,7 @@ import ./flight
 import ./help
 import ./layout { Layout, min_columns, min_rows }
 import ./palette
-
-// What stays the same for as long as the exhibit runs.
-pub data Setup { terminal: ColorSupport, is_unattended: Bool, village: Int? }
-
-// A number that's short enough to note down, for coming back to a village.
-fn random_seed() -> Int { 1 + Random.below(9999) }
-
-// The exhibit as it opens, in the village that was asked for or else in one at random.
-pub fn launch(setup: Setup) -> App { App.new(setup.village else random_seed()) }
+import ./setup { Setup, random_seed }
 
 // This runs again after every key or timer, so it changes the state only inside a handler.
 pub fn show(edit app: App, setup: Setup) {
@@ -75,7 +66,7 @@ fn start_afresh(edit app: App, setup: Setup) {
   claim if not setup.is_unattended and setup.village is some(seed) { app.seed == seed }
   claim if setup.is_unattended { app.seed == old app.seed }
 
-  if setup.is_unattended { app.clear() } else { app = launch(setup) }
+  if setup.is_unattended { app.clear() } else { app = setup.launch() }
 }
 
 // Only q, Ctrl-C and Ctrl-Z keep their meaning, if they have one.

@@ -4,13 +4,14 @@ import extra/tui { Frame }
 import ./app { App }
 import ./flight
 import ./keyboard { Key, SafeKey }
-import ./view { Setup }
+import ./setup { Setup }
+import ./view
 
 pub data Visit { app: App, setup: Setup, session: ui.Session }
 
 pub fn Visit.new(seed: Int = 1, size: (Int, Int) = (80, 24), is_unattended: Bool = false) -> Visit {
   setup = Setup { terminal: :true_color, is_unattended, village: seed }
-  Visit { app: view.launch(setup), setup, session: ui.Session.new(size) }
+  Visit { app: setup.launch(), setup, session: ui.Session.new(size) }
 }
 
 pub fn Visit.render(edit self) -> Frame {
