@@ -2,11 +2,11 @@
 import extra/term_ui as ui
 import extra/tui { Frame }
 import ./app { App, Story }
-import ./descent_scene { Descent }
 import ./draw
 import ./draw_descent
 import ./flight
 import ./help
+import ./hints
 import ./layout { Layout, min_columns, min_rows }
 import ./palette
 import ./setup { Setup, random_seed }
@@ -128,7 +128,7 @@ fn draw_screen(edit frame: Frame, app: App, setup: Setup) {
     draw.scene(edit frame, layout, app.scene(), app.cursor, app.flight, setup.terminal)
   }
 
-  draw_keys(edit frame, layout, keys(app, setup, frame.columns - layout.left))
+  hints.draw(edit frame, layout, app, setup)
 }
 
 fn draw_stories(edit frame: Frame, layout: Layout, current: Story) {
@@ -142,63 +142,5 @@ fn draw_stories(edit frame: Frame, layout: Layout, current: Story) {
       tab,
       if story == current { palette.selected } else { palette.muted },
     )
-  }
-}
-
-// The keys that are most useful now. They include r only if all of them then fit in `room` columns.
-fn keys(app: App, setup: Setup, room: Int) -> List<(Str, Str)> {
-  var hints = if app.descent is some(descent) {
-    line_keys(app, descent)
-  } else {
-    card_keys(app, setup)
-  }
-
-  restart_at = hints.size
-  hints.push(("r", "restart"))
-  hints.push(("?", "help"))
-  if not setup.is_unattended { hints.push(("q", "quit")) }
-  if width(hints) > room { _ = hints.remove(restart_at) }
-  hints
-}
-
-// The columns that `draw_keys` takes for these.
-fn width(hints: [(Str, Str)]) -> Int {
-  hints.map(((key, action)) => "{key} {action}").join("  ").char_count()
-}
-
-fn line_keys(app: App, descent: Descent) -> List<(Str, Str)> {
-  var hints = List<(Str, Str)>()
-  if descent.lines.size > 1 { hints.push(("←→", "other lines")) }
-  if app.can_switch_villager() { hints.push(("↑↓", "other villager")) }
-  hints.push(("Esc", "close"))
-  hints
-}
-
-// With two villagers, these leave no column to spare in the narrowest window.
-fn card_keys(app: App, setup: Setup) -> List<(Str, Str)> {
-  var hints: List<(Str, Str)> = if app.needs_companion() {
-    [("←↑↓→", "choose"), ("Space", "pick")]
-  } else if app.is_picking() {
-    [("←↑↓→", "choose"), ("Space", if app.story is :legacy { "step forward" } else { "step back" })]
-  } else {
-    [("←↑↓→", "look"), ("b", "back"), ("f", "forward")]
-  }
-
-  if app.companion is not none { hints.push(("m", "meeting")) }
-  if app.can_open_lines() { hints.push(("t", "line")) }
-  is_underway = app.companion is not none or not app.is_picking()
-  if is_underway { hints.push(("Esc", "pick again")) }
-  if not is_underway and not setup.is_unattended { hints.push(("n", "new village")) }
-  hints
-}
-
-fn draw_keys(edit frame: Frame, layout: Layout, hints: [(Str, Str)]) {
-  var column: Int = layout.left
-  for (key, action) in hints {
-    if column >= frame.columns { return }
-    frame.put(column, layout.keys_row, key, palette.strong)
-    column += key.char_count() + 1
-    frame.put(column, layout.keys_row, action, palette.muted)
-    column += action.char_count() + 2
   }
 }
