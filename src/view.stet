@@ -4,6 +4,7 @@ import extra/tui { Frame }
 import ./app { App, Story }
 import ./draw
 import ./draw_descent
+import ./escapes
 import ./flight
 import ./help
 import ./hints
@@ -81,20 +82,11 @@ fn close_help_at_any_key(edit app: App, setup: Setup) {
   // A key that the terminal library can't name, such as the keypad's 5, only comes this way.
   ui.on_event(event => {
     :unknown(sent) = event else return false
-    if not is_key_sequence(sent) { return false }
+    if not escapes.is_key(sent) { return false }
     app.shows_help = false
     true
   })
 }
-
-// Tells the forms that keys have from a terminal's replies, and from a stray end of a paste.
-fn is_key_sequence(sent: [u8]) -> Bool {
-  if sent.starts_with("\x1bO") { return true }
-  rest = sent.strip_prefix("\x1b[") else return false
-  rest.trim_chars(parameter_bytes) is ['E' | 'G' | '~' | 'u'] and rest != "201~".bytes
-}
-
-const parameter_bytes = ascii_set("0123456789;")
 
 // The terminal library quits at Ctrl-C and suspends at Ctrl-Z, unless the view takes them.
 fn is_exit_key(event: tui.Event) -> Bool {
