@@ -1,7 +1,5 @@
 // Which story, people and generation each key leads to.
-import extra/term_ui as ui
 import ./ancestry_scene
-import ./app { Story }
 import ./invent
 import ./keyboard { Key, SafeKey }
 import ./kinship_scene
