@@ -38,16 +38,15 @@ pub fn Descent.of(history: Village, pair: Pair, other: Seat?) -> Descent? {
   claim if result is some(opened) {
     every side: Side, site: Site {
       opened.meetings.has(side, site)
-        == (other is some(seat) and any theirs: Side {
-          kinship.meets_in_person(
+        == (other is some(seat)
+          and kinship.meets_either_in(
             history,
             Strand { seat: pair.descendant, side },
-            Strand { seat, side: theirs },
+            seat,
             site,
             pair.top,
             pair.ancestor,
-          )
-        })
+          ))
     }
   }
 

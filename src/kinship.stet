@@ -49,65 +49,36 @@ pub fn sites_meeting_in(
   seat: Seat,
 ) -> Sites {
   claim every side: Side, site: Site {
-    result.has(side, site) == any theirs: Side {
-      meets_in_person(
-        history,
-        Strand { seat: own, side },
-        Strand { seat: other, side: theirs },
-        site,
-        depth,
-        seat,
-      )
+    result.has(side, site)
+      == meets_either_in(history, Strand { seat: own, side }, other, site, depth, seat)
+  }
+
+  var sites = Sites {}
+  for side in Side.all {
+    for site in 0..site_count {
+      sites.sets[Int(side)][site] =
+        site_meets_in(history, Strand { seat: own, side }, other, site, depth, seat)
     }
   }
 
-  Sites {
-    sets: [
-      strand_meeting_in(history, Strand { seat: own, side: :mother }, other, depth, seat),
-      strand_meeting_in(history, Strand { seat: own, side: :father }, other, depth, seat),
-    ],
-  }
+  sites
 }
 
-fn strand_meeting_in(
+fn site_meets_in(
   history: Village,
   own: Strand,
   other: Seat,
-  depth: Depth,
-  seat: Seat,
-) -> [Bool; site_count] {
-  claim every site: Site {
-    result[site]
-      == (meets_in_person(history, own, Strand { seat: other, side: :mother }, site, depth, seat)
-        or meets_in_person(history, own, Strand { seat: other, side: :father }, site, depth, seat))
-  }
-
-  var meets = [false; site_count]
-  for site in 0..site_count {
-    meets[site] = meets_there(
-      history,
-      own,
-      Strand { seat: other, side: :mother },
-      site,
-      depth,
-      seat,
-    ) or meets_there(history, own, Strand { seat: other, side: :father }, site, depth, seat)
-  }
-
-  meets
-}
-
-fn meets_there(
-  history: Village,
-  a: Strand,
-  b: Strand,
   site: Site,
   depth: Depth,
   seat: Seat,
 ) -> Bool {
-  claim result == meets_in_person(history, a, b, site, depth, seat)
+  claim result == meets_either_in(history, own, other, site, depth, seat)
 
-  meeting(history, a, b, site) is some(found) and found.depth == depth and found.strand.seat == seat
+  Side.all.any(side => {
+    meeting(history, own, Strand { seat: other, side }, site) is some(found)
+      and found.depth == depth
+      and found.strand.seat == seat
+  })
 }
 
 // The sites from `start` up to `end`, on one set of the first villager's and one of the second's.
@@ -246,6 +217,7 @@ pub spec fn is_meeting_place(
   }
 }
 
+// This site of the two strands meets in this person, in either of their sets.
 pub spec fn meets_in_person(
   history: Village,
   a: Strand,
@@ -256,6 +228,20 @@ pub spec fn meets_in_person(
 ) -> Bool {
   strand = true_origin(history, 0, a, site, depth)
   strand.seat == seat and meet_in(history, a, b, site, Meeting { depth, strand })
+}
+
+// This site of `own` meets either of the other villager's sets in this person.
+pub spec fn meets_either_in(
+  history: Village,
+  own: Strand,
+  other: Seat,
+  site: Site,
+  depth: Depth,
+  seat: Seat,
+) -> Bool {
+  any side: Side {
+    meets_in_person(history, own, Strand { seat: other, side }, site, depth, seat)
+  }
 }
 
 pub spec fn ends_in(stretches: [Stretch], depth: Depth, seat: Seat) -> Bool {

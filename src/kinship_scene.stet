@@ -4,6 +4,7 @@ import ./ancestry_scene
 import ./genome { Side, Site, site_count }
 import ./kinship {
   Meeting, Stretch, covers, ends_in, ever_meet, have_met, is_meeting_place, meet_in,
+  meets_either_in,
 }
 import ./pieces
 import ./scene { Band, Card, Ink, Partner, Scene, Strip }
@@ -173,19 +174,6 @@ spec fn selects_meetings(
         band.is_selected == meets_either_in(history, own, other, site, depth, cursor)
       }
     }
-  }
-}
-
-spec fn meets_either_in(
-  history: Village,
-  own: Strand,
-  other: Seat,
-  site: Site,
-  depth: Depth,
-  seat: Seat,
-) -> Bool {
-  any side: Side {
-    kinship.meets_in_person(history, own, Strand { seat: other, side }, site, depth, seat)
   }
 }
 
