@@ -204,13 +204,22 @@ spec fn is_apart(history: Village, own: Strand, other: Seat, site: Site, depth: 
 
 // A strip may show any true meeting of a site, but not a future one if the site has already met.
 spec fn Walk.may_show(self, partner: Partner, side: Side, site: Site, meeting: Meeting?) -> Bool {
-  (own, other) = (Strand { seat: @villagers[Int(partner)], side }, @villagers[1 - Int(partner)])
+  (own, other) = (@strand(partner, side), @other(partner))
   found = meeting else return is_apart(@history, own, other, site, founding_depth)
   meets_either(@history, own, other, site, found)
     and (found.depth <= @depth or is_apart(@history, own, other, site, @depth))
 }
 
-fn Walk.name(self, partner: Partner) -> Str { @history.person(0, @villagers[Int(partner)]).name }
+fn Walk.villager(self, partner: Partner) -> Seat { @villagers[Int(partner)] }
+
+// The villager with whom this partner is being compared.
+spec fn Walk.other(self, partner: Partner) -> Seat { @villagers[1 - Int(partner)] }
+
+fn Walk.strand(self, partner: Partner, side: Side) -> Strand {
+  Strand { seat: @villager(partner), side }
+}
+
+fn Walk.name(self, partner: Partner) -> Str { @history.person(0, @villager(partner)).name }
 
 fn Walk.both_names(self) -> Text { "{@name(:first)} and {@name(:second)}" }
 
@@ -226,34 +235,43 @@ fn Walk.is_at_cursor(self, meeting: Meeting) -> Bool {
 // visitor is pointing at, and then the one that they reach first.
 fn Walk.meeting_at(self, partner: Partner, side: Side, site: Site) -> Meeting? {
   claim @may_show(partner, side, site, result)
-  claim (result is some(meeting) and @is_at_cursor(meeting)) == meets_either_in(
-    @history,
-    Strand { seat: @villagers[Int(partner)], side },
-    @villagers[1 - Int(partner)],
-    site,
-    @depth,
-    @cursor,
-  )
+  claim (result is some(meeting) and @is_at_cursor(meeting))
+    == meets_either_in(@history, @strand(partner, side), @other(partner), site, @depth, @cursor)
 
-  meetings = @stretches.filter_map(stretch => {
-    own_side = if partner is :first { stretch.first } else { stretch.second }
-    if own_side == side and stretch.start <= site < stretch.end { stretch.meeting } else { none }
-  })
+  proof @no_meeting_is_missing(partner, side, site)
+  @stretches
+    .filter_map(stretch => if includes(stretch, partner, side, site) {
+      stretch.meeting
+    } else {
+      none
+    })
+    .min_by(meeting => (not @is_at_cursor(meeting), meeting.depth))
+}
 
-  // No meeting of this site is missing from that list.
-  spec own = Strand { seat: @villagers[Int(partner)], side }
-  spec other = @villagers[1 - Int(partner)]
-  prove every theirs: Side, depth: Depth {
+// Whether a stretch has this site of one of this partner's sets.
+fn includes(stretch: Stretch, partner: Partner, side: Side, site: Site) -> Bool {
+  own_side = if partner is :first { stretch.first } else { stretch.second }
+  own_side == side and stretch.start <= site < stretch.end
+}
+
+proof fn Walk.no_meeting_is_missing(self, partner: Partner, side: Side, site: Site) {
+  spec own = @strand(partner, side)
+  spec other = @other(partner)
+
+  // If the site has met by some generation, it's in a stretch that has.
+  claim every theirs: Side, depth: Depth {
     if have_met(@history, own, Strand { seat: other, side: theirs }, site, depth) {
-      any place in meetings { place.depth <= depth }
+      any stretch in @stretches {
+        includes(stretch, partner, side, site) and stretch.meeting.depth <= depth
+      }
     }
   } by {
     spec (of_first, of_second) = if partner is :first { (side, theirs) } else { (theirs, side) }
     prove @stretches.count(stretch => covers(stretch, of_first, of_second, site)) == 1
   }
 
-  // So one that's in the person at the cursor is there to be preferred.
-  prove every theirs: Side {
+  // If it meets in the person at the cursor, it's in a stretch that does.
+  claim every theirs: Side {
     if kinship.meets_in_person(
       @history,
       own,
@@ -262,20 +280,15 @@ fn Walk.meeting_at(self, partner: Partner, side: Side, site: Site) -> Meeting? {
       @depth,
       @cursor,
     ) {
-      any place in meetings { place.depth == @depth and place.strand.seat == @cursor }
+      any stretch in @stretches {
+        includes(stretch, partner, side, site) and @is_at_cursor(stretch.meeting)
+      }
     }
   } by {
     spec (of_first, of_second) = if partner is :first { (side, theirs) } else { (theirs, side) }
-    prove ever_meet(
-      @history,
-      Strand { seat: @villagers[0], side: of_first },
-      Strand { seat: @villagers[1], side: of_second },
-      site,
-    )
+    prove ever_meet(@history, @strand(:first, of_first), @strand(:second, of_second), site)
     prove @stretches.count(stretch => covers(stretch, of_first, of_second, site)) == 1
   }
-
-  meetings.min_by(meeting => (not @is_at_cursor(meeting), meeting.depth))
 }
 
 fn Walk.ink(self, partner: Partner, meeting: Meeting?) -> Ink {
@@ -294,21 +307,10 @@ fn Walk.label(self, meeting: Meeting?) -> Text {
 }
 
 fn Walk.strip(self, partner: Partner, side: Side) -> Strip {
-  claim is_true_strip(
-    @history,
-    Strand { seat: @villagers[Int(partner)], side },
-    @villagers[1 - Int(partner)],
-    @depth,
-    result,
-  )
-  claim selects_meetings(
-    @history,
-    Strand { seat: @villagers[Int(partner)], side },
-    @villagers[1 - Int(partner)],
-    @depth,
-    @cursor,
-    result,
-  )
+  spec own = @strand(partner, side)
+  spec other = @other(partner)
+  claim is_true_strip(@history, own, other, @depth, result)
+  claim selects_meetings(@history, own, other, @depth, @cursor, result)
 
   meetings = List.filled_by(site_count, site => @meeting_at(partner, side, site))
   bands = pieces.cut(meetings).map(piece => Band {
@@ -384,7 +386,7 @@ fn Walk.paint(self, edit cards: BySeat<Card>, partner: Partner) {
   }
 
   for side in Side.all {
-    own = Strand { seat: @villagers[Int(partner)], side }
+    own = @strand(partner, side)
     for site in 0..site_count {
       carrier = @history.origin(0, own, site, @depth)
       cards[carrier.seat].paint.put(
