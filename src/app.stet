@@ -26,6 +26,16 @@ pub table Story | title: Str      | first_depth: Depth {
   legacy        | "A founder"     | founding_depth
 }
 
+// The ways of going to another story, village, generation or meeting.
+pub type Move =
+  | onward
+  | back
+  | forward
+  | to_next_meeting
+  | to_picking
+  | to_story(Story)
+  | to_village(Int)
+
 pub type App {
   pub readonly seed: Int,
   pub readonly history: Frozen<Village>,
@@ -64,21 +74,36 @@ pub fn App.scene(self) -> Scene {
   }
 }
 
-pub fn App.begin(edit self, story: Story) {
+// Forgets all that the visitor did, and keeps only the village.
+pub fn App.clear(edit self) { self = App { seed: @seed, history: @history } }
+
+// Every move closes the page of lines, even one that has nowhere to go, such as a step back from
+// the founders.
+pub fn App.go(edit self, move: Move) {
+  @close_lines()
+  match move {
+    :onward => @go_on()
+    :back => @step_back()
+    :forward => @step_forward()
+    :to_next_meeting => @go_to_next_meeting()
+    :to_picking => @pick_again()
+    :to_story(story) => @begin(story)
+    :to_village(seed) => @move_to_village(seed)
+  }
+}
+
+fn App.begin(edit self, story: Story) {
   @story = story
   @pick_again()
 }
 
 // Starts the same story over in another village.
-pub fn App.move_to_village(edit self, seed: Int) {
+fn App.move_to_village(edit self, seed: Int) {
   (@seed, @history) = (seed, Frozen.of(invent.village(seed)))
   @pick_again()
 }
 
-// Forgets all that the visitor did, and keeps only the village.
-pub fn App.clear(edit self) { self = App { seed: @seed, history: @history } }
-
-pub fn App.pick_again(edit self) {
+fn App.pick_again(edit self) {
   @companion = none
   @go_to(@story.first_depth)
 }
@@ -96,7 +121,7 @@ fn next_seat(seat: Seat, direction: Direction) -> Seat {
 }
 
 // Does whatever comes next in the story, so that one key is enough to see all of it.
-pub fn App.go_on(edit self) {
+fn App.go_on(edit self) {
   if @story is :legacy { return @step_forward() }
   if not @needs_companion() { return @step_back() }
   second = next_seat(@picked, :down)
@@ -117,20 +142,18 @@ spec fn App.is_at_first_star(self) -> Bool {
   }
 }
 
-pub fn App.step_back(edit self) {
+fn App.step_back(edit self) {
   claim if @depth != old @depth { @is_at_first_star() }
 
-  @close_lines()
   if @depth == founding_depth or @needs_companion() { return }
   departure = Flight.new(@history.value, @depth, @scene(), :to_parents)
   @go_to(@depth + 1)
   @flight = departure
 }
 
-pub fn App.step_forward(edit self) {
+fn App.step_forward(edit self) {
   claim if @depth != old @depth { @is_at_first_star() }
 
-  @close_lines()
   if @depth == 0 { return }
   @go_to(@depth - 1)
   @flight = Flight.new(@history.value, @depth, @scene(), :to_children)
@@ -138,7 +161,7 @@ pub fn App.step_forward(edit self) {
 
 // Visits each ancestor in whom a shared stretch meets, from the latest to the earliest and around
 // again.
-pub fn App.go_to_next_meeting(edit self) {
+fn App.go_to_next_meeting(edit self) {
   // While there's a star after the cursor, this goes to the nearest one.
   claim every later: Seat {
     if later > old @cursor and (old self).has_star(later) {
@@ -149,7 +172,6 @@ pub fn App.go_to_next_meeting(edit self) {
     }
   }
 
-  @close_lines()
   first = @companion else return
   stretches = kinship.shared_stretches(@history.value, first, @picked)
   places = stretches.map(stretch => (stretch.meeting.depth, stretch.meeting.strand.seat)).sorted()
@@ -170,6 +192,20 @@ pub fn App.go_to_next_meeting(edit self) {
 
   if depth == @depth + 1 { @step_back() } else { @go_to(depth) }
   @cursor = seat
+}
+
+fn App.go_to(edit self, depth: Depth) {
+  claim @is_at_first_star()
+
+  @depth = depth
+  @flight = none
+  @cursor = if @is_picking() { @picked } else { @scene().most_notable() }
+}
+
+pub fn App.animate(edit self) {
+  edit current = @flight else return
+  current.advance()
+  if current.has_landed() { @flight = none }
 }
 
 // Pairs the person at the cursor with each picked person to whom a line joins them, in the order in
@@ -216,18 +252,3 @@ pub fn App.turn_lines(edit self, lines: i8) {
 }
 
 pub fn App.close_lines(edit self) { @descent = none }
-
-pub fn App.animate(edit self) {
-  edit current = @flight else return
-  current.advance()
-  if current.has_landed() { @flight = none }
-}
-
-fn App.go_to(edit self, depth: Depth) {
-  claim @is_at_first_star()
-
-  @close_lines()
-  @depth = depth
-  @flight = none
-  @cursor = if @is_picking() { @picked } else { @scene().most_notable() }
-}

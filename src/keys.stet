@@ -11,15 +11,18 @@ pub fn handle(edit app: App, setup: Setup) {
   if setup.is_unattended { ui.intercept_keys(is_exit_key) }
 
   if app.descent is none { handle_on_cards(edit app) } else { handle_on_lines(edit app) }
-  if ui.is_pressed(:char(' ')) or ui.is_pressed(:enter) { app.go_on() }
-  if is_typed('b') { app.step_back() }
-  if is_typed('f') { app.step_forward() }
-  if is_typed('m') { app.go_to_next_meeting() }
-  if ui.is_pressed(:char('1')) { app.begin(:ancestors) }
-  if ui.is_pressed(:char('2')) { app.begin(:relatives) }
-  if ui.is_pressed(:char('3')) { app.begin(:legacy) }
-  if ui.is_pressed(:tab) { app.begin(Story.all[(Int(app.story) + 1) % Story.all.size]) }
-  if not setup.is_unattended and is_typed('n') { app.move_to_village(random_seed()) }
+  if ui.is_pressed(:char(' ')) or ui.is_pressed(:enter) { app.go(:onward) }
+  if is_typed('b') { app.go(:back) }
+  if is_typed('f') { app.go(:forward) }
+  if is_typed('m') { app.go(:to_next_meeting) }
+  if ui.is_pressed(:char('1')) { app.go(:to_story(:ancestors)) }
+  if ui.is_pressed(:char('2')) { app.go(:to_story(:relatives)) }
+  if ui.is_pressed(:char('3')) { app.go(:to_story(:legacy)) }
+  if ui.is_pressed(:tab) {
+    app.go(:to_story(Story.all[(Int(app.story) + 1) % Story.all.size]))
+  }
+
+  if not setup.is_unattended and is_typed('n') { app.go(:to_village(random_seed())) }
   if is_typed('r') { start_afresh(edit app, setup) }
   if ui.is_pressed(:char('?')) or is_typed('h') { app.shows_help = true }
 }
@@ -29,7 +32,7 @@ fn handle_on_cards(edit app: App) {
   if ui.is_pressed(:right) { app.move_cursor(:right) }
   if ui.is_pressed(:up) { app.move_cursor(:up) }
   if ui.is_pressed(:down) { app.move_cursor(:down) }
-  if ui.is_pressed(:escape) { app.pick_again() }
+  if ui.is_pressed(:escape) { app.go(:to_picking) }
   if is_typed('t') { app.open_lines() }
 }
 

@@ -146,7 +146,7 @@ test "t works, and is offered, just for a relative after a step" (
   var visit = Visit.new(seed)
   _ = visit.press(each("1", "2", "2 ", "3"))
   for _ in 0..steps {
-    if visit.app.story is :legacy { visit.app.step_forward() } else { visit.app.step_back() }
+    if visit.app.story is :legacy { visit.app.go(:forward) } else { visit.app.go(:back) }
   }
 
   for _ in 0..looks { visit.app.move_cursor(:right) }
@@ -260,7 +260,7 @@ test "the page starts with the first villager who descends, and switches only if
 ) {
   var visit = Visit.new(seed)
   _ = visit.press("2 ")
-  for _ in 0..=steps { visit.app.step_back() }
+  for _ in 0..=steps { visit.app.go(:back) }
   for _ in 0..looks { visit.app.move_cursor(:right) }
   visit.expect_villagers_in_turn()
 }

@@ -38,16 +38,16 @@ test "m visits each starred founder before it goes around" {
 
 test "m does nothing until two villagers are picked" {
   var app = App.new(1)
-  app.begin(each(Story.all))
+  app.go(:to_story(each(Story.all)))
   before = (app.depth, app.cursor)
-  app.go_to_next_meeting()
+  app.go(:to_next_meeting)
   expect (app.depth, app.cursor) == before and app.flight is none
 }
 
 fn with_two_picked(seed: Int) -> App {
   var app = App.new(seed)
-  app.begin(:relatives)
-  app.go_on()
+  app.go(:to_story(:relatives))
+  app.go(:onward)
   app
 }
 
@@ -57,12 +57,12 @@ test "the tour of meetings visits each once, and starts over" (seed: u8) {
     .map(stretch => { (stretch.meeting.depth, stretch.meeting.strand.seat) }))
 
   for _ in 0..places.size {
-    app.go_to_next_meeting()
+    app.go(:to_next_meeting)
     visited.push((app.depth, app.cursor))
   }
 
   expect Set.of(visited) == places and visited.is_sorted()
-  app.go_to_next_meeting()
+  app.go(:to_next_meeting)
   expect (app.depth, app.cursor) == (visited.first() else (0, 6))
 }
 
@@ -72,7 +72,7 @@ fn tour_of_generation(take app: App) -> List<Seat> {
   var visited = List<Seat>()
   while app.depth == depth and not visited.has(app.cursor) {
     visited.push(app.cursor)
-    app.go_to_next_meeting()
+    app.go(:to_next_meeting)
   }
 
   visited
@@ -82,7 +82,7 @@ test "after a step either way, m visits every star before it leaves" (seed: Int,
   var app = with_two_picked(seed)
   for _ in 0..second { app.move_cursor(:right) }
   for step in 1..2 * founding_depth {
-    if step <= founding_depth { app.step_back() } else { app.step_forward() }
+    if step <= founding_depth { app.go(:back) } else { app.go(:forward) }
     cards = app.scene().cards
     stars = List.filled_by(population, seat => Seat(seat)).filter(seat => cards[seat].is_starred)
     if stars.is_empty() {
