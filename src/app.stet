@@ -208,9 +208,9 @@ pub fn App.animate(edit self) {
   if current.has_landed() { @flight = none }
 }
 
-// Pairs the person at the cursor with each picked person to whom a line joins them, in the order in
-// which those were picked.
-fn App.relatives(self) -> List<Pair> {
+// The ends of the lines that t can show. Each pair is the person at the cursor and a picked person
+// to whom a line joins them, in the order in which those were picked.
+fn App.line_ends(self) -> List<Pair> {
   if @is_picking() { return [] }
   pairs: List<Pair> = if @story is :legacy {
     [Pair { top: founding_depth, ancestor: @picked, bottom: @depth, descendant: @cursor }]
@@ -224,10 +224,10 @@ fn App.relatives(self) -> List<Pair> {
   )
 }
 
-pub fn App.can_open_lines(self) -> Bool { not @relatives().is_empty() }
+pub fn App.can_open_lines(self) -> Bool { not @line_ends().is_empty() }
 
 pub fn App.open_lines(edit self) {
-  if @relatives().first() is some(pair) { @show_lines(pair) }
+  if @line_ends().first() is some(pair) { @show_lines(pair) }
 }
 
 pub fn App.can_switch_villager(self) -> Bool { @other_villagers_pair() is not none }
@@ -239,7 +239,7 @@ pub fn App.switch_villager(edit self) {
 // There is one only if the page is open, and both villagers descend from its ancestor.
 fn App.other_villagers_pair(self) -> Pair? {
   page = try @descent
-  @relatives().first_where(pair => pair != page.pair)
+  @line_ends().first_where(pair => pair != page.pair)
 }
 
 fn App.show_lines(edit self, pair: Pair) {

@@ -66,32 +66,32 @@ test "a strip is bright where it's shared, and gold where it has met" (
 }
 
 // Two villagers as the model sees them. `labels` has both, for each generation that's labeled.
-type Pair { history: Village, seats: [Seat; 2], labels: List<List<model.Labels>> }
+type Villagers { history: Village, seats: [Seat; 2], labels: List<List<model.Labels>> }
 
-fn Pair.new(seed: Int, first: Seat, second: Seat) -> Pair {
+fn Villagers.new(seed: Int, first: Seat, second: Seat) -> Villagers {
   history = invent.village(seed)
   labels = List.filled_by(13, depth => {
     today = model.copy_down(history, depth, 0)
     [today[first], today[second]].list()
   })
 
-  Pair { history, seats: [first, second], labels }
+  Villagers { history, seats: [first, second], labels }
 }
 
-fn Pair.name(self, who: Int) -> Text { @history.people[0][@seats[who]].name }
+fn Villagers.name(self, who: Int) -> Text { @history.people[0][@seats[who]].name }
 
-fn Pair.scene(self, depth: Depth, cursor: Seat) -> Scene {
+fn Villagers.scene(self, depth: Depth, cursor: Seat) -> Scene {
   build(@history, @seats[0], @seats[1], depth, cursor)
 }
 
 // Where a site of one's `own` set meets the other's set `theirs`.
-fn Pair.meeting(self, who: Int, own: Side, theirs: Side, site: Site) -> Meeting? {
+fn Villagers.meeting(self, who: Int, own: Side, theirs: Side, site: Site) -> Meeting? {
   depth = try @labels.find_where(both => both[who].on(own)[site] == both[1 - who].on(theirs)[site])
   Meeting { depth, strand: @labels[depth][who].on(own)[site] }
 }
 
 // The meeting of each shared stretch.
-fn Pair.meetings(self) -> List<Meeting> {
+fn Villagers.meetings(self) -> List<Meeting> {
   var found = List<Meeting>()
   for own in Side.all {
     for theirs in Side.all {
@@ -105,7 +105,7 @@ fn Pair.meetings(self) -> List<Meeting> {
   found
 }
 
-fn Pair.expect_strips(self, depth: Depth, cursor: Seat) {
+fn Villagers.expect_strips(self, depth: Depth, cursor: Seat) {
   shown = @scene(depth, cursor)
   expect shown.strips.map(strip => strip.title) == [@name(0), "", @name(1), ""]
   for line, strip in shown.strips {
@@ -130,7 +130,7 @@ fn Pair.expect_strips(self, depth: Depth, cursor: Seat) {
   }
 }
 
-fn Pair.expect_sentences(self, depth: Depth, cursor: Seat) {
+fn Villagers.expect_sentences(self, depth: Depth, cursor: Seat) {
   shown = @scene(depth, cursor)
   meetings = @meetings()
   both = "{@name(0)} and {@name(1)}"
@@ -183,12 +183,12 @@ test "the labels and the sentences name the model's meetings" (
   depth: Depth,
   cursor: Seat,
 ) {
-  pair = Pair.new(seed, first, if other == first { (first + 1) % 36 } else { other })
-  pair.expect_strips(depth, cursor)
-  pair.expect_sentences(depth, cursor)
+  villagers = Villagers.new(seed, first, if other == first { (first + 1) % 36 } else { other })
+  villagers.expect_strips(depth, cursor)
+  villagers.expect_sentences(depth, cursor)
 }
 
-fn Pair.expect_every_scene(self) {
+fn Villagers.expect_every_scene(self) {
   for depth in 0..=12 {
     for cursor in 0..36 {
       @expect_strips(depth, cursor)
@@ -199,23 +199,24 @@ fn Pair.expect_every_scene(self) {
 
 // A few random pairs could miss the odd cases, so these two tests make sure that they have them.
 test "every scene of two siblings is right" {
-  pair = Pair.new(1, 0, 1)
-  pair.expect_every_scene()
+  villagers = Villagers.new(1, 0, 1)
+  villagers.expect_every_scene()
 
   // A site meets both of the other's sets, in different generations.
   expect List.filled_by(60, site => Site(site)).any(site => {
-    meetings = Side.all.filter_map(theirs => pair.meeting(0, :mother, theirs, site))
+    meetings = Side.all.filter_map(theirs => villagers.meeting(0, :mother, theirs, site))
     meetings.size == 2 and meetings[0].depth != meetings[1].depth
   })
 
   // An ancestor left a single site to just one of them.
-  expect pair.labels.any(both => {
+  expect villagers.labels.any(both => {
     List.filled_by(36, seat => both[0].sites_from(seat) + both[1].sites_from(seat)).has(1)
   })
 }
 
 test "every scene of two villagers with different parents is right" {
-  pair = Pair.new(1, 0, 20)
-  pair.expect_every_scene()
-  expect pair.history.births[0][0].mother.parent != pair.history.births[0][20].mother.parent
+  villagers = Villagers.new(1, 0, 20)
+  villagers.expect_every_scene()
+  expect villagers.history.births[0][0].mother.parent
+    != villagers.history.births[0][20].mother.parent
 }
