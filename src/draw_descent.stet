@@ -8,17 +8,11 @@ import ./palette
 const caption = "Color is what came down this line. At the top, mother's set is above father's."
 
 pub fn draw(edit frame: Frame, layout: Layout, page: Page) {
-  top = layout.strips_row
-  frame.put(layout.left, top, page.summary[0], palette.strong)
-  frame.put(layout.left, top + 1, page.summary[1], palette.plain)
-  frame.put(layout.left, top + 3, caption, palette.muted)
-  for at, row in page.rows {
-    // A blank row follows the ancestor's two sets.
-    gap = if at < 2 { 0 } else { 1 }
-    draw_row(edit frame, layout, top + 4 + at + gap, row)
-  }
-
-  frame.put(layout.left, top + 6 + page.rows.size, page.outcome, palette.accent)
+  frame.put(layout.left, layout.line_summary_row(), page.summary[0], palette.strong)
+  frame.put(layout.left, layout.line_summary_row() + 1, page.summary[1], palette.plain)
+  frame.put(layout.left, layout.line_caption_row(), caption, palette.muted)
+  for at, row in page.rows { draw_row(edit frame, layout, layout.line_set_row(at), row) }
+  frame.put(layout.left, layout.line_outcome_row(page.rows.size), page.outcome, palette.accent)
 }
 
 fn draw_row(edit frame: Frame, layout: Layout, screen_row: Int, row: Row) {

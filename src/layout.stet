@@ -1,4 +1,4 @@
-// Where each part of a scene goes in a window of some size.
+// Where each part of a scene or of the page of lines goes in a window of some size.
 import ./app { seats_per_row }
 import ./genome { Site, chromosome_starts, site_count }
 import ./village { Seat, Strand, population }
@@ -9,10 +9,14 @@ pub const min_rows = 24
 // Any wider, and the eye can't take in a generation at once.
 const max_width = 150
 
-const strip_title_width = 14
-const chromosome_gap = 2
-const line_title_width = 17
 const card_rows = population / seats_per_row
+
+// The columns before a set of chromosomes, and between one chromosome and the next. The page of
+// lines has longer titles, so its chromosomes are closer together.
+table Spacing | title_width: Int | chromosome_gap: Int {
+  strip       | 14               | 2
+  line        | 17               | 1
+}
 
 // A column or a half row. Any window is far smaller than this, so adding to one can't overflow.
 pub type Position = Int where 0 <= it <= 1 << 60
@@ -85,16 +89,29 @@ pub fn Layout.strand_corner(self, strand: Strand) -> (Position, Position) {
 pub fn Layout.card_column(self, site: Site) -> Int { site * @card_width() / site_count }
 
 // Returns the first column of a site on a strip, and the one after its last.
-pub fn Layout.strip_columns(self, site: Site) -> (Int, Int) {
-  room = @width - strip_title_width - (chromosome_starts.size - 1) * chromosome_gap
-  start = @left + strip_title_width + genome.chromosome_of(site) * chromosome_gap
+pub fn Layout.strip_columns(self, site: Site) -> (Int, Int) { @site_columns(site, :strip) }
+
+// The same for a set of chromosomes on the page of lines.
+pub fn Layout.line_columns(self, site: Site) -> (Int, Int) { @site_columns(site, :line) }
+
+// Every site has a column, so on the page of lines in the narrowest window the last takes the
+// margin.
+fn Layout.site_columns(self, site: Site, spacing: Spacing) -> (Int, Int) {
+  gaps = (chromosome_starts.size - 1) * spacing.chromosome_gap
+  room = max(@width - spacing.title_width - gaps, site_count)
+  start = @left + spacing.title_width + genome.chromosome_of(site) * spacing.chromosome_gap
   (start + site * room / site_count, start + (site + 1) * room / site_count)
 }
 
-// The same for a strip on a line of descent. Its title is longer, so the chromosomes are just a
-// column apart, and in the narrowest window the last site takes the margin.
-pub fn Layout.line_columns(self, site: Site) -> (Int, Int) {
-  room = max(@width - line_title_width - (chromosome_starts.size - 1), site_count)
-  start = @left + line_title_width + genome.chromosome_of(site)
-  (start + site * room / site_count, start + (site + 1) * room / site_count)
+// The page of lines starts where a generation's strips do, with two sentences and a blank row.
+pub fn Layout.line_summary_row(self) -> Int { @strips_row }
+
+pub fn Layout.line_caption_row(self) -> Int { @line_summary_row() + 3 }
+
+// The sets follow the caption, with a blank row after the ancestor's two.
+pub fn Layout.line_set_row(self, set: Size) -> Int {
+  @line_caption_row() + 1 + set + if set < 2 { 0 } else { 1 }
 }
+
+// A blank row comes between the last set and the outcome.
+pub fn Layout.line_outcome_row(self, set_count: Size) -> Int { @line_set_row(set_count) + 1 }
