@@ -48,15 +48,7 @@ pub spec fn is_carried(history: Village, original: Strand, site: Site, depth: De
   any seat in 0..population { carries(history, original, site, depth, seat) }
 }
 
-// What has vanished from one generation is missing from the next too.
-pub proof fn vanished_never_returns(history: Village, original: Strand, site: Site, depth: Depth) {
-  require depth > 0
-  claim if not survives(history, original, site, depth) {
-    not survives(history, original, site, depth - 1)
-  }
-}
-
-// And so it's missing from all the later ones.
+// What has vanished from one generation is missing from all the later ones.
 pub proof fn vanished_for_good(
   history: Village,
   original: Strand,

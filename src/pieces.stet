@@ -4,8 +4,6 @@ import ./genome { Site, site_count }
 // The sites from `start` up to but not including `end`, which all have this `source`.
 pub data Piece<T> { start: Site, end: Size, source: T } where start < end <= site_count
 
-pub fn Piece.covers(self, site: Site) -> Bool { @start <= site < @end }
-
 pub fn Piece.size(self) -> Size { @end - @start }
 
 // Joins neighboring sites that are on one chromosome and have the same source.

@@ -45,9 +45,9 @@ pub fn blank_cards(history: Village, depth: Depth, is_picking: Bool) -> BySeat<C
   List.filled_by(population, seat => Card { name: history.person(depth, seat).name, standing })
 }
 
-// The sites from `start` up to `end`. A band is selected if it has to do with the person at the
-// cursor.
-// One with no ink has vanished.
+// The sites from `start` up to `end`. A band with no ink has vanished. After a step, a band is
+// selected if it came from the person at the cursor (one villager), meets in them (two villagers)
+// or has come down to them (a founder).
 pub data Band { start: Site, end: Size, ink: Ink?, label: Text = "", is_selected: Bool = false }
   where start < end <= site_count
 

@@ -1,5 +1,4 @@
-// Puts the exhibit together: it passes on the keys, runs the animation and draws the screen's
-// parts.
+// Passes on the keys, runs the animation, and puts the screen together from its parts.
 import extra/term_ui as ui
 import extra/tui { Frame }
 import ./app { App, Story }
