@@ -286,7 +286,6 @@ proof fn Walk.no_meeting_is_missing(self, partner: Partner, side: Side, site: Si
     }
   } by {
     spec (of_first, of_second) = if partner is :first { (side, theirs) } else { (theirs, side) }
-    prove ever_meet(@history, @strand(:first, of_first), @strand(:second, of_second), site)
     prove @stretches.count(stretch => covers(stretch, of_first, of_second, site)) == 1
   }
 }
