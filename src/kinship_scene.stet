@@ -239,13 +239,11 @@ fn Walk.meeting_at(self, partner: Partner, side: Side, site: Site) -> Meeting? {
     == meets_either_in(@history, @strand(partner, side), @other(partner), site, @depth, @cursor)
 
   proof @no_meeting_is_missing(partner, side, site)
-  @stretches
-    .filter_map(stretch => if includes(stretch, partner, side, site) {
-      stretch.meeting
-    } else {
-      none
-    })
-    .min_by(meeting => (not @is_at_cursor(meeting), meeting.depth))
+  meetings = @stretches.filter_map(stretch => {
+    if includes(stretch, partner, side, site) { stretch.meeting } else { none }
+  })
+
+  meetings.min_by(meeting => (not @is_at_cursor(meeting), meeting.depth))
 }
 
 // Whether a stretch has this site of one of this partner's sets.
